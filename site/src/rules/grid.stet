@@ -1,0 +1,72 @@
+// The square grid that the plate lies on. Every length in the rules is measured in its cells.
+
+pub const cells = 80
+pub const side = cells + 1
+pub const node_count = side * side
+pub const width = F64(cells)
+pub const center = Point { x: width / 2.0, y: width / 2.0 }
+
+// A place or a direction, with y pointing down.
+pub data Point { x: F64, y: F64 }
+pub Point is vector
+
+pub fn Point.dot(self, other: Point) -> F64 { @x * other.x + @y * other.y }
+pub fn Point.length(self) -> F64 { @dot(self).sqrt() }
+pub fn Point.distance_to(self, other: Point) -> F64 { (self - other).length() }
+
+// Turns it clockwise about the origin.
+pub fn Point.turned(self, angle: F64) -> Point {
+  Point { x: @x * angle.cos() - @y * angle.sin(), y: @x * angle.sin() + @y * angle.cos() }
+}
+
+pub type Line = Int where 0 <= it <= cells
+
+// A crossing of two of the grid's lines.
+pub data Node { column: Line, row: Line }
+
+pub fn Node.at_index(index: Int) -> Node {
+  require 0 <= index < node_count
+  claim result.index() == index
+
+  Node { column: index % side, row: index / side }
+}
+
+pub fn Node.nearest(point: Point) -> Node {
+  Node {
+    column: point.x.round().to_int_clamped(0, cells),
+    row: point.y.round().to_int_clamped(0, cells),
+  }
+}
+
+pub fn Node.index(self) -> Int { @row * side + @column }
+pub fn Node.point(self) -> Point { Point { x: F64(@column), y: F64(@row) } }
+
+// A number for each node, row by row.
+pub data Field { values: List<F64> } where values.size == node_count
+
+pub data Sample { value: F64, slope: Point }
+
+pub fn Field.from(value_at: fn(Point) -> F64) -> Field {
+  Field { values: List.filled_by(node_count, index => value_at(Node.at_index(index).point())) }
+}
+
+// Interpolates between the four nodes around the point.
+pub fn Field.sample(self, point: Point) -> Sample {
+  column = point.x.to_int_clamped(0, cells - 1)
+  row = point.y.to_int_clamped(0, cells - 1)
+  across = point.x - F64(column)
+  down = point.y - F64(row)
+
+  corner = row * side + column
+  top_rise = @values[corner + 1] - @values[corner]
+  bottom_rise = @values[corner + side + 1] - @values[corner + side]
+  top = @values[corner] + top_rise * across
+  bottom = @values[corner + side] + bottom_rise * across
+
+  Sample {
+    value: top + (bottom - top) * down,
+    slope: Point { x: top_rise + (bottom_rise - top_rise) * down, y: bottom - top },
+  }
+}
+
+pub fn Field.at(self, point: Point) -> F64 { @sample(point).value }

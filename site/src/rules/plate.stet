@@ -1,0 +1,107 @@
+// The plate that a visitor designs: its shape, its rim, its holes and its pins.
+import ./grid { Node, Point }
+import ./outline { Outline, Shape }
+
+pub const max_holes = 16
+pub const max_pins = 16
+pub const pin_radius = 0.9
+
+// The narrowest strip that may be left beside a hole, so that no hole cuts the plate in two.
+const least_strip = 1.5
+
+pub table Rim | label: Str {
+  clamped     | "Clamped"
+  free        | "Free"
+}
+
+pub table HoleSize | label: Str | radius: F64 {
+  small            | "Small"    | 2.5
+  medium           | "Medium"   | 4.5
+  large            | "Large"    | 8.0
+}
+
+pub data Hole { center: Point, size: HoleSize }
+
+pub data Plate {
+  shape: Shape = Shape {},
+  rim: Rim = :clamped,
+  holes: List<Hole> = [],
+  pins: List<Node> = [],
+} where holes.size <= max_holes and pins.size <= max_pins
+
+pub type Mark = hole(Hole) | pin(Node)
+
+pub fn Mark.center(self) -> Point {
+  match self {
+    :hole(hole) => hole.center
+    :pin(node) => node.point()
+  }
+}
+
+pub fn Mark.radius(self) -> F64 {
+  match self {
+    :hole(hole) => hole.size.radius
+    :pin(_) => pin_radius
+  }
+}
+
+// A mark that the dials have left outside stays in the design, and counts again once it fits.
+pub fn Mark.fits(self, outline: Outline) -> Bool {
+  depth = outline.depth(@center())
+  match self {
+    :hole(_) => depth >= @radius() + least_strip
+    :pin(_) => depth >= -pin_radius
+  }
+}
+
+pub fn Mark.crowds(self, other: Mark) -> Bool {
+  @center().distance_to(other.center()) < @radius() + other.radius() + least_strip
+}
+
+pub fn Plate.marks(self) -> List<Mark> {
+  @holes.map(hole => Mark.hole(hole)) + @pins.map(node => Mark.pin(node))
+}
+
+pub fn Plate.open_holes(self) -> List<Hole> {
+  outline = @shape.outline()
+  @holes.filter(hole => Mark.hole(hole).fits(outline))
+}
+
+pub type Refusal = off_plate | crowded | too_many_holes | too_many_pins
+
+// Why the mark can't be added, or none if it can.
+pub fn Plate.refusal(self, mark: Mark) -> Refusal? {
+  if mark is :hole(_) and @holes.size == max_holes { return :too_many_holes }
+  if mark is :pin(_) and @pins.size == max_pins { return :too_many_pins }
+  if not mark.fits(@shape.outline()) { return :off_plate }
+  if @marks().any(other => other.crowds(mark)) { return :crowded }
+  none
+}
+
+// Adds the mark, or says why it can't.
+pub fn Plate.add(edit self, mark: Mark) -> Refusal? {
+  claim if result is not none { identical(self, old self) }
+  claim if result is none and mark is :pin(node) { @pins == old @pins + [node] }
+
+  if @refusal(mark) is some(refusal) { return refusal }
+  match mark {
+    :hole(hole) => @holes.push(hole)
+    :pin(node) => @pins.push(node)
+  }
+
+  none
+}
+
+// The mark whose edge is nearest to the point, if that's within a fingertip of it.
+pub fn Plate.mark_at(self, point: Point) -> Mark? {
+  @marks()
+    .filter(mark => mark.center().distance_to(point) <= mark.radius() + 2.5)
+    .min_by(mark => mark.center().distance_to(point) - mark.radius())
+}
+
+pub fn Plate.remove(edit self, mark: Mark) {
+  match mark {
+    :hole(hole) => @holes.retain(other => other != hole)
+    :pin(node) => @pins.retain(other => other != node)
+  }
+}

@@ -1,0 +1,53 @@
+fn hole(x: F64, y: F64) -> Mark { :hole(Hole { center: Point { x, y }, size: :medium }) }
+fn pin(column: grid.Line, row: grid.Line) -> Mark { :pin(Node { column, row }) }
+
+test "a hole has to leave a strip of plate between it and the rim" {
+  expect Plate {}.refusal(hole(70.0, 40.0)) is none
+  expect Plate {}.refusal(hole(72.0, 40.0)) == :off_plate
+}
+
+test "a pin may stand on the rim, but not beyond it" {
+  expect Plate {}.refusal(pin(77, 40)) is none
+  expect Plate {}.refusal(pin(78, 40)) == :off_plate
+}
+
+test "marks keep clear of each other" {
+  var plate = Plate {}
+  expect plate.add(hole(40.0, 40.0)) is none
+  expect plate.add(hole(50.0, 40.0)) == :crowded
+  expect plate.add(pin(42, 40)) == :crowded
+  expect plate.add(pin(20, 40)) is none
+  expect plate.add(pin(20, 40)) == :crowded
+  expect plate.add(hole(22.0, 40.0)) == :crowded
+  expect plate.marks() == [hole(40.0, 40.0), pin(20, 40)]
+}
+
+test "a plate takes sixteen pins and sixteen holes" {
+  var plate = Plate { shape: Shape { corners: 100 } }
+  for i in 0..16 {
+    expect plate.add(pin(5 + 4 * i, 70)) is none
+    expect plate.add(hole(F64(15 + 12 * (i % 4)), F64(15 + 12 * (i / 4)))) is none
+  }
+
+  expect plate.add(pin(70, 10)) == :too_many_pins
+  expect plate.add(hole(68.0, 15.0)) == :too_many_holes
+}
+
+test "a hole closes while the dials leave no room for it, and opens again" {
+  var plate = Plate {}
+  expect plate.add(hole(65.0, 40.0)) is none
+  plate.shape.turn(:waist, 100)
+  expect plate.open_holes().is_empty()
+  plate.shape.turn(:waist, 0)
+  expect plate.open_holes().size == 1
+}
+
+test "the nearest mark is the one that's found and removed" {
+  var plate = Plate {}
+  for mark in [hole(40.0, 40.0), pin(47, 40)] { expect plate.add(mark) is none }
+  expect plate.mark_at(Point { x: 46.5, y: 40.0 }) == pin(47, 40)
+  expect plate.mark_at(Point { x: 44.0, y: 40.0 }) == hole(40.0, 40.0)
+  expect plate.mark_at(Point { x: 60.0, y: 40.0 }) is none
+  plate.remove(hole(40.0, 40.0))
+  expect plate.marks() == [pin(47, 40)]
+}

@@ -41,6 +41,10 @@ pub fn Node.nearest(point: Point) -> Node {
 pub fn Node.index(self) -> Int { @row * side + @column }
 pub fn Node.point(self) -> Point { Point { x: F64(@column), y: F64(@row) } }
 
+pub fn Node.moved(self, right: Int, down: Int) -> Node? {
+  Node { column: try Line.of(@column + right), row: try Line.of(@row + down) }
+}
+
 // A number for each node, row by row.
 pub data Field { values: List<F64> } where values.size == node_count
 
@@ -70,3 +74,4 @@ pub fn Field.sample(self, point: Point) -> Sample {
 }
 
 pub fn Field.at(self, point: Point) -> F64 { @sample(point).value }
+pub fn Field.at_node(self, node: Node) -> F64 { @values[node.index()] }

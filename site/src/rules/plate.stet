@@ -1,5 +1,5 @@
 // The plate that a visitor designs: its shape, its rim, its holes and its pins.
-import ./grid { Node, Point }
+import ./grid { Field, Node, Point }
 import ./outline { Outline, Shape }
 
 pub const max_holes = 16
@@ -65,6 +65,27 @@ pub fn Plate.marks(self) -> List<Mark> {
 pub fn Plate.open_holes(self) -> List<Hole> {
   outline = @shape.outline()
   @holes.filter(hole => Mark.hole(hole).fits(outline))
+}
+
+// How far each node is from the nearest open hole. It's negative inside one.
+pub fn Plate.hole_clearance(self) -> Field {
+  holes = @open_holes()
+  Field.from(point => {
+    var clearance = grid.width
+    for hole in holes {
+      clearance = min(clearance, point.distance_to(hole.center) - hole.size.radius)
+    }
+
+    clearance
+  })
+}
+
+// How far each node is from the nearest edge, whether the rim's or a hole's. It's negative wherever
+// there is no plate.
+pub fn Plate.surface(self) -> Field {
+  outline = @shape.outline()
+  clearance = @hole_clearance()
+  Field.from(point => min(outline.depth(point), clearance.at(point)))
 }
 
 pub type Refusal = off_plate | crowded | too_many_holes | too_many_pins

@@ -9,6 +9,10 @@ import ./plate { Plate }
 const directions = [(-1, 0), (1, 0), (0, -1), (0, 1)]
 const diagonals = [(-1, -1), (1, -1), (-1, 1), (1, 1)]
 
+// The skin is a hair tighter down than across. Otherwise a symmetric plate's twin patterns would
+// tie exactly, and the solver could return any slanted mix of the two.
+const weave = 1.0001
+
 // A node that moves has a row of the matrix.
 type Role = moving(row: Int) | pinned | past_clamp | empty
 
@@ -131,7 +135,8 @@ fn Edges.stiffness(self, node: Node, neighbor: Node) -> F64 {
 
   (inside, beyond) = (@clamped.at_node(node), @clamped.at_node(neighbor))
   length = if beyond < 0.0 { inside / (inside - beyond) } else { 1.0 }
-  width / length
+  tension = if node.column == neighbor.column { weave } else { 1.0 }
+  tension * width / length
 }
 
 // Carries the skin's slope on past the clamp, so that between the nodes the height is zero on the

@@ -1,0 +1,87 @@
+// Which pattern the plate is driven at, and which other one is blended into it.
+import ./grid { Field }
+import ./outline { Percent }
+import ./spectrum { Pattern, Rank, Spectrum }
+
+pub const match_percent = 3
+
+pub fn nearly_match(a: u16, b: u16) -> Bool {
+  // Neither frequency is more than 3% above the other.
+  claim result == (100 * Int(a) <= 103 * Int(b) and 100 * Int(b) <= 103 * Int(a))
+
+  100 * (Int(a) - b).abs() <= match_percent * Int(min(a, b))
+}
+
+// The partner makes up `share` of the blend. If it's flipped, it swings down as the other swings
+// up.
+pub data Blend { partner: Rank, share: Percent = 50, is_flipped: Bool = false }
+
+pub type Tuning {
+  pub readonly spectrum: Spectrum,
+  pub readonly chosen: Rank,
+  pub readonly blend: Blend? = none,
+}
+  // Only patterns whose frequencies nearly match are ever blended.
+  claim if @blend is some(blend) { can_blend(@spectrum, @chosen, blend.partner) }
+
+fn can_blend(spectrum: Spectrum, a: Rank, b: Rank) -> Bool {
+  a != b and nearly_match(spectrum.patterns[a].hertz, spectrum.patterns[b].hertz)
+}
+
+pub fn Tuning.new(take spectrum: Spectrum, chosen: Rank) -> Tuning { Tuning { spectrum, chosen } }
+
+pub fn Tuning.hertz(self, rank: Rank) -> u16 { @spectrum.patterns[rank].hertz }
+
+// Whether this pattern is on offer for blending with the chosen one.
+pub fn Tuning.offers(self, partner: Rank) -> Bool {
+  claim result == (partner != @chosen and nearly_match(@hertz(@chosen), @hertz(partner)))
+
+  can_blend(@spectrum, @chosen, partner)
+}
+
+// Drives the plate at this pattern alone.
+pub fn Tuning.choose(edit self, rank: Rank) {
+  @blend = none
+  @chosen = rank
+}
+
+// A blend that isn't on offer is ignored.
+pub fn Tuning.set_blend(edit self, blend: Blend) {
+  claim if (old self).offers(blend.partner) { @blend == blend } else { identical(self, old self) }
+
+  if @offers(blend.partner) { @blend = blend }
+}
+
+// The same choice on a reshaped plate. A blend lasts only while its frequencies still match.
+pub fn Tuning.moved_to(self, take spectrum: Spectrum) -> Tuning {
+  var tuning = Tuning(spectrum, @chosen)
+  if @blend is some(blend) { tuning.set_blend(blend) }
+  tuning
+}
+
+// How far each point of the plate swings.
+pub fn Tuning.heights(self) -> Field {
+  claim every pin in @spectrum.plate.pins { result.at_node(pin) == 0.0 }
+
+  own = @spectrum.patterns[@chosen].heights
+  blend = @blend else return own
+  other = @spectrum.patterns[blend.partner].heights
+  own_weight = F64(100 - blend.share) / 100.0
+  other_weight = F64(if blend.is_flipped { -blend.share } else { blend.share }) / 100.0
+  Field {
+    values: List.filled_by(
+      grid.node_count,
+      i => own.values[i] * own_weight + other.values[i] * other_weight,
+    ),
+  }
+}
+
+// As in "No. 4 · 470 Hz", or for a blend "Nos. 4 + 5 · 470 and 472 Hz".
+pub fn Tuning.caption(self) -> Text {
+  own = @hertz(@chosen)
+  blend = @blend else return "No. {@chosen + 1} · {own} Hz"
+  other = @hertz(blend.partner)
+  sign = if blend.is_flipped { "−" } else { "+" }
+  pitch = if own == other { "{own}" } else { "{own} and {other}" }
+  "Nos. {@chosen + 1} {sign} {blend.partner + 1} · {pitch} Hz"
+}

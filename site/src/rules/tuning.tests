@@ -1,0 +1,45 @@
+import ./grid { Point }
+import ./outline { Shape }
+import ./plate { Plate }
+
+expect nearly_match(400, 412) and nearly_match(412, 400)
+expect not nearly_match(400, 413) and not nearly_match(413, 400)
+
+fn rectangle(stretch: outline.SignedPercent) -> Spectrum {
+  Spectrum.of(Plate { shape: Shape { corners: 100, stretch } })
+}
+
+test "a square's second pattern blends only with its third" {
+  var tuning = Tuning(rectangle(0), 1)
+  for rank in 0..12 { expect tuning.offers(rank) == (rank == 2) }
+  tuning.set_blend(Blend { partner: 3 })
+  expect tuning.caption() == "No. 2 · 321 Hz"
+  tuning.set_blend(Blend { partner: 2 })
+  expect tuning.caption() == "Nos. 2 + 3 · 321 Hz"
+  tuning.choose(2)
+  expect tuning.caption() == "No. 3 · 321 Hz"
+}
+
+test "an even blend of those is still along one diagonal, and flipped along the other" {
+  var tuning = Tuning(rectangle(0), 1)
+  (rising, falling) = (Point { x: 20.0, y: 60.0 }, Point { x: 20.0, y: 20.0 })
+  tuning.set_blend(Blend { partner: 2 })
+  expect tuning.heights().at(rising).abs() < 0.001 and tuning.heights().at(falling).abs() > 0.5
+  tuning.set_blend(Blend { partner: 2, is_flipped: true })
+  expect tuning.heights().at(falling).abs() < 0.001 and tuning.heights().at(rising).abs() > 0.5
+}
+
+test "a blend's two ends are the patterns themselves" {
+  var tuning = Tuning(rectangle(0), 1)
+  tuning.set_blend(Blend { partner: 2, share: 0 })
+  expect tuning.heights() == tuning.spectrum.patterns[1].heights
+  tuning.set_blend(Blend { partner: 2, share: 100 })
+  expect tuning.heights() == tuning.spectrum.patterns[2].heights
+}
+
+test "a blend outlasts a slight stretch, but not one that parts the frequencies" {
+  var tuning = Tuning(rectangle(0), 1)
+  tuning.set_blend(Blend { partner: 2, is_flipped: true })
+  expect tuning.moved_to(rectangle(4)).caption() == "Nos. 2 − 3 · 323 and 327 Hz"
+  expect tuning.moved_to(rectangle(20)).blend is none
+}

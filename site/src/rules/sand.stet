@@ -36,6 +36,12 @@ pub fn Sand.pour(edit self, grains: [Grain], surface: Field) {
   }
 }
 
+pub fn Sand.move_each(edit self, destination: fn(Point) -> Point) {
+  claim @poured == old @poured and @spilled == old @spilled
+
+  for edit grain in @grains { grain.at = destination(grain.at) }
+}
+
 // Spills each grain that has no plate under it, and returns those.
 pub fn Sand.spill(edit self, surface: Field) -> List<Grain> {
   claim every grain in @grains { grain.is_on(surface) }

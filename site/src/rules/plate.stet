@@ -67,6 +67,11 @@ pub fn Plate.open_holes(self) -> List<Hole> {
   @holes.filter(hole => Mark.hole(hole).fits(outline))
 }
 
+pub fn Plate.standing_pins(self) -> List<Node> {
+  outline = @shape.outline()
+  @pins.filter(node => Mark.pin(node).fits(outline))
+}
+
 // How far each node is from the nearest open hole. It's negative inside one.
 pub fn Plate.hole_clearance(self) -> Field {
   holes = @open_holes()

@@ -1,0 +1,4 @@
+// The plate that's being worked on.
+import ../rules/presets { Preset }
+
+pub var plate = Preset.flower.plate()

@@ -1,0 +1,31 @@
+// The plate's patterns, and the choice among them.
+import worker
+import ../rules/spectrum { Rank, Spectrum }
+import ../rules/tuning { Tuning }
+import ./bench
+
+const first_choice = 11
+
+// The latest patterns to have been worked out. For a moment after a change, they're the old
+// plate's.
+pub var latest: Tuning? = none
+pub live is_current = @latest is some(latest) and latest.spectrum.plate == bench.plate
+pub live heights = @latest?.heights()
+
+// This lets each answer finish, rather than restarting, so that patterns keep coming while a dial
+// is being turned.
+task solve {
+  loop {
+    await until not @is_current
+    plate = bench.plate
+    spectrum = await worker.run(() => Spectrum.of(plate)) else Spectrum.of(plate)
+    @latest = match @latest {
+      some(latest) => latest.moved_to(spectrum)
+      none => Tuning(spectrum, first_choice)
+    }
+  }
+}
+
+pub fn choose(rank: Rank) {
+  if edit @latest is some(latest) { latest.choose(rank) }
+}

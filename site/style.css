@@ -13,6 +13,7 @@
 
 body { background: var(--table) }
 
+h1, h2, p { margin: 0 }
 h1, h2 { font-family: var(--font-heading); font-weight: 500 }
 h1 { font-size: 1.7rem; line-height: 1.1 }
 h2 { font-size: 1.05rem }
@@ -23,3 +24,5 @@ main { counter-reset: step }
 .step > header { display: flex; align-items: center; gap: 0.15rem }
 .step h2 { margin-right: auto }
 .step h2::before { content: counter(step) / ""; margin-right: 0.55rem; color: var(--brass) }
+
+.pair { display: grid; grid-template-columns: 1fr 1fr; gap: 0.5rem }

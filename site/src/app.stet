@@ -1,4 +1,5 @@
 import ./views/pattern_panel { PatternPanel }
+import ./views/sand_panel { SandPanel }
 import ./views/stage { Stage }
 
 view Page() {
@@ -10,7 +11,7 @@ view Page() {
       </header>
       <div class="left"></div>
       <div class="middle"><Stage/></div>
-      <div class="right"><PatternPanel/></div>
+      <div class="right"><PatternPanel/><SandPanel/></div>
     </div>
   </main>
 }

@@ -16,3 +16,5 @@ pub fn Dice.roll(edit self) -> F64 {
 
 // A number between -1 and 1, which is likeliest to be near 0.
 pub fn Dice.wobble(edit self) -> F64 { @roll() - @roll() }
+
+pub fn Dice.byte(edit self) -> u8 { u8((256.0 * @roll()).to_int_clamped(0, 255)) }

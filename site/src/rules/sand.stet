@@ -4,11 +4,38 @@ import ./dice { Dice }
 import ./grid { Field, Point }
 
 // The most grains that the plate holds. More would bury the lines, and slow the page.
-pub const capacity = 60_000
+pub const capacity = 48_000
 
-pub type Pigment = ivory | saffron | coral | rose | sky | jade
+pub table Pigment | label: Str {
+  ivory           | "Ivory"
+  saffron         | "Saffron"
+  coral           | "Coral"
+  rose            | "Rose"
+  sky             | "Sky"
+  jade            | "Jade"
+}
 
-pub data Grain { at: Point, pigment: Pigment }
+// A grain's place is kept in whole steps, since a browser would store each float apart from its
+// grain, and take several times as long to go through them.
+const steps_per_cell = 256.0
+
+// No two grains are quite alike. A heavier one is harder to shift, and comes to rest sooner.
+pub data Grain { x: u16, y: u16, pigment: Pigment, weight: u8 }
+
+pub fn Grain.new(at: Point, pigment: Pigment, weight: u8) -> Grain {
+  Grain { x: to_steps(at.x), y: to_steps(at.y), pigment, weight }
+}
+
+pub fn Grain.at(self) -> Point {
+  Point { x: F64(@x) / steps_per_cell, y: F64(@y) / steps_per_cell }
+}
+
+pub fn Grain.moved_to(self, point: Point) -> Grain { Grain(point, @pigment, @weight) }
+
+// A place beyond the grid becomes one on its border, which no plate reaches.
+fn to_steps(cells: F64) -> u16 {
+  u16((cells.clamp(0.0, grid.width) * steps_per_cell + 0.5).to_int_clamped(0, 65_535))
+}
 
 pub type Sand {
   pub readonly grains: List<Grain> = [],
@@ -22,7 +49,7 @@ pub type Sand {
 pub fn Sand.new() -> Sand { Sand {} }
 
 // The surface is a plate's, which is positive wherever there's something to lie on.
-pub fn Grain.is_on(self, surface: Field) -> Bool { surface.at(@at) >= 0.0 }
+pub fn Grain.is_on(self, surface: Field) -> Bool { surface.at(@at()) >= 0.0 }
 
 // A grain that misses the plate is spilled. Once the plate is full, the rest stay in the jar.
 pub fn Sand.pour(edit self, grains: [Grain], surface: Field) {
@@ -36,10 +63,11 @@ pub fn Sand.pour(edit self, grains: [Grain], surface: Field) {
   }
 }
 
-pub fn Sand.move_each(edit self, destination: fn(Point) -> Point) {
+// `destination` is also told how many of the grains on the plate were poured before this one.
+pub fn Sand.move_each(edit self, destination: fn(Int, Grain) -> Point) {
   claim @poured == old @poured and @spilled == old @spilled
 
-  for edit grain in @grains { grain.at = destination(grain.at) }
+  @grains = List.filled_by(@grains.size, i => @grains[i].moved_to(destination(i, @grains[i])))
 }
 
 // Spills each grain that has no plate under it, and returns those.
@@ -48,8 +76,12 @@ pub fn Sand.spill(edit self, surface: Field) -> List<Grain> {
   claim every grain in result { not grain.is_on(surface) }
   claim @poured == old @poured and @spilled == old @spilled + result.size
 
-  fallen = @grains.filter(grain => not grain.is_on(surface))
-  @grains.retain(grain => grain.is_on(surface))
+  var kept = List<Grain>(), fallen = List<Grain>()
+  for grain in @grains {
+    if grain.is_on(surface) { kept.push(grain) } else { fallen.push(grain) }
+  }
+
+  @grains = kept
   @spilled += fallen.size
   fallen
 }
@@ -72,10 +104,8 @@ pub fn stream(
 ) -> List<Grain> {
   List.filled_by(count, _ => {
     spout = from + (to - from) * dice.roll()
-    Grain {
-      at: spout + Point { x: 5.0 * dice.wobble(), y: 0.0 }.turned(tau * dice.roll()),
-      pigment,
-    }
+    landing = spout + Point { x: 5.0 * dice.wobble(), y: 0.0 }.turned(tau * dice.roll())
+    Grain(landing, pigment, dice.byte())
   })
 }
 
@@ -83,7 +113,7 @@ pub fn stream(
 pub fn sprinkling(surface: Field, count: Size, pigment: Pigment, edit dice: Dice) -> List<Grain> {
   var grains = List<Grain>()
   while grains.size < count {
-    grain = Grain { at: Point { x: dice.roll(), y: dice.roll() } * grid.width, pigment }
+    grain = Grain(Point { x: dice.roll(), y: dice.roll() } * grid.width, pigment, dice.byte())
     if grain.is_on(surface) { grains.push(grain) }
   }
 

@@ -1,7 +1,7 @@
 // A plate that covers the grid to the left of this line.
 fn left_of(edge: F64) -> Field { Field.from(point => edge - point.x) }
 
-fn grain(x: F64) -> Grain { Grain { at: Point { x, y: 40.0 }, pigment: :jade } }
+fn grain(x: F64) -> Grain { Grain(Point { x, y: 40.0 }, :jade, 0) }
 fn tally(sand: Sand) -> (Int, Int, Int) { (sand.grains.size, sand.spilled, sand.poured) }
 
 test "grains are counted as they're poured, spilled and tipped off" {
@@ -18,19 +18,19 @@ test "sand that a full plate has no room for isn't poured" {
   var sand = Sand()
   sand.pour(List.filled(capacity - 1, grain(5.0)), left_of(40.0))
   sand.pour([grain(50.0), grain(6.0), grain(7.0)], left_of(40.0))
-  expect tally(sand) == (60_000, 1, 60_001)
+  expect tally(sand) == (48_000, 1, 48_001)
 }
 
 test "a sprinkling covers the plate evenly, and misses with none" {
   var dice = Dice(1)
   grains = sprinkling(left_of(40.0), 4000, :rose, edit dice)
-  expect grains.size == 4000 and grains.all(it => it.at.x <= 40.0 and it.pigment == :rose)
-  expect 900 < grains.count(it => it.at.x < 20.0 and it.at.y < 40.0) < 1100
+  expect grains.size == 4000 and grains.all(it => it.at().x <= 40.0 and it.pigment == :rose)
+  expect 900 < grains.count(it => it.at().x < 20.0 and it.at().y < 40.0) < 1100
 }
 
 test "a stream lands along the spout's path" {
   var dice = Dice(1)
   grains = stream(Point { x: 10.0, y: 30.0 }, Point { x: 70.0, y: 30.0 }, 1000, :sky, edit dice)
-  expect grains.all(it => (it.at.y - 30.0).abs() <= 5.0)
-  expect 450 < grains.count(it => it.at.x < 40.0) < 550
+  expect grains.all(it => (it.at().y - 30.0).abs() <= 5.0)
+  expect 450 < grains.count(it => it.at().x < 40.0) < 550
 }

@@ -1,71 +1,59 @@
 // How sand moves on a plate that trembles. The more the plate swings under a grain, the farther the
 // grain hops, and its hops lean toward stiller ground.
 import ./dice { Dice }
-import ./grid { Field, Point, Sample }
+import ./grid { Field, Point }
 import ./sand { Grain, Sand }
 
-// How far a grain leans and scatters in one hop, where the plate swings the most.
-const lean = 0.55
-const scatter = 1.1
+// How far a grain leans and scatters in a second, where the plate swings the most.
+const lean = 16.0
+const scatter = 8.0
+const knock_scatter = 45.0
 
-// Gives every grain one hop, and returns those that fell off. The strength runs from 0 to 1.
-pub fn shake(
-  edit sand: Sand,
-  heights: Field,
-  surface: Field,
-  strength: F64,
-  edit dice: Dice,
-) -> List<Grain> {
+// How many grains it takes to widen the ridges by a cell on each side.
+const grains_per_cell = 28_000.0
+
+// A moment of trembling. Its strength runs from 0 to 1.
+pub data Tremor { heights: read Field, strength: F64, seconds: F64 }
+
+// Gives every grain one hop, and returns those that fell off.
+pub fn shake(edit sand: Sand, tremor: Tremor, surface: Field, edit dice: Dice) -> List<Grain> {
   claim sand.poured == old sand.poured and sand.spilled == old sand.spilled + result.size
   claim every grain in sand.grains { grain.is_on(surface) }
 
-  var crowd = Crowd.of(sand.grains)
-  sand.move_each(from => {
-    to = from + hop(heights.sample(from), crowd.is_heaped(from), edit dice) * strength
-    if crowd.try_move(from, to) { to } else { from }
-  })
-
+  sand.move_each((earlier, grain) => tremor.hop(grain.at(), berth(grain, earlier), edit dice))
   sand.spill(surface)
 }
 
-fn hop(ground: Sample, is_heaped: Bool, edit dice: Dice) -> Point {
-  pull = lean * ground.value / (ground.slope.length() + 0.02)
-
-  // A heap slumps even where the plate is still.
-  spread = scatter * ground.value.abs().sqrt() + (if is_heaped { 0.4 } else { 0.0 })
-  Point {
-    x: spread * dice.wobble() - pull * ground.slope.x,
-    y: spread * dice.wobble() - pull * ground.slope.y,
-  }
+// How near a grain has to come to a still line before it rests. The grains that were poured earlier
+// are in its way, so more sand makes a wider ridge, with each new color along the outside. A few
+// heavy grains stop well short, and give the ridge a dusty fringe.
+fn berth(grain: Grain, earlier: Int) -> F64 {
+  weight = F64(grain.weight)
+  F64(earlier) / grains_per_cell + 0.1 * weight / (263.0 - weight)
 }
 
-// A spot is about the size of a grain.
-const spots_per_cell = 7
-const spots_across = grid.cells * spots_per_cell
+fn Tremor.hop(self, from: Point, near_enough: F64, edit dice: Dice) -> Point {
+  ground = @heights.sample(from)
+  steepness = ground.slope.length() + 0.002
+  swing = ground.value.abs()
 
-// How many grains lie on each spot. They get in each other's way, so more sand makes a wider line,
-// and a color that's poured later settles along the outside of the first.
-type Crowd { counts: List<u16> }
-
-fn Crowd.of(grains: [Grain]) -> Crowd {
-  var counts = List.filled(spots_across * spots_across, u16(0))
-  for grain in grains { counts[spot(grain.at)] += 1 }
-  Crowd { counts }
+  // The swing over the steepness is about the distance to the nearest still line.
+  if swing <= near_enough * steepness { return from }
+  vigor = @strength * swing.sqrt()
+  pull = lean * vigor * @seconds * ground.value.sign() / steepness
+  from - ground.slope * pull + random_step(scatter * vigor, @seconds, edit dice)
 }
 
-fn spot(point: Point) -> Int {
-  column = (point.x * F64(spots_per_cell)).to_int_clamped(0, spots_across - 1)
-  row = (point.y * F64(spots_per_cell)).to_int_clamped(0, spots_across - 1)
-  row * spots_across + column
+// A moment of the rattle after a knock, which spreads the sand out again and spills none of it.
+// Without it, a new pattern's lines would be bare wherever the old one had left no sand.
+pub fn rattle(edit sand: Sand, seconds: F64, surface: Field, edit dice: Dice) {
+  sand.move_each((_, grain) => {
+    to = grain.at() + random_step(knock_scatter, seconds, edit dice)
+    if grain.moved_to(to).is_on(surface) { to } else { grain.at() }
+  })
 }
 
-fn Crowd.is_heaped(self, point: Point) -> Bool { @counts[spot(point)] > 1 }
-
-// A grain never climbs, so it moves only to a spot that has fewer grains than its own.
-fn Crowd.try_move(edit self, from: Point, to: Point) -> Bool {
-  (here, there) = (spot(from), spot(to))
-  if here != there and @counts[there] >= @counts[here] { return false }
-  @counts[here] -= 1
-  @counts[there] += 1
-  true
+// Random steps add up as the root of their number, so sand scatters alike at any frame rate.
+fn random_step(reach: F64, seconds: F64, edit dice: Dice) -> Point {
+  Point { x: dice.wobble(), y: dice.wobble() } * (reach * seconds.sqrt())
 }

@@ -7,12 +7,15 @@ fn sprinkle_and_settle(edit pile: Sand, count: Size, pigment: sand.Pigment) {
   var dice = Dice(7)
   (surface, heights) = (disc(), seesaw())
   pile.pour(sand.sprinkling(surface, count, pigment, edit dice), surface)
-  for _ in 0..900 { _ = shake(edit pile, heights, surface, 1.0, edit dice) }
+  for _ in 0..450 {
+    _ = shake(edit pile, Tremor { heights, strength: 1.0, seconds: 0.016 }, surface, edit dice)
+  }
 }
 
 // How far from the still line the middle grain of this color lies.
 fn median_distance(pile: Sand, pigment: sand.Pigment) -> F64 {
-  var distances = pile.grains.filter(it => it.pigment == pigment).map(it => (it.at.x - 40.0).abs())
+  var distances =
+    pile.grains.filter(it => it.pigment == pigment).map(it => (it.at().x - 40.0).abs())
   distances.sort_with((a, b) => a < b)
   distances[distances.size / 2]
 }
@@ -26,15 +29,27 @@ test "sand gathers along the still line, and some hops off the edge" {
 
 test "more sand makes a wider line, with the later color outside" {
   var pile = Sand()
-  sprinkle_and_settle(edit pile, 3000, :ivory)
-  sprinkle_and_settle(edit pile, 3000, :coral)
+  sprinkle_and_settle(edit pile, 16_000, :ivory)
+  sprinkle_and_settle(edit pile, 16_000, :coral)
   expect 0.2 < median_distance(pile, :ivory) < 0.8 * median_distance(pile, :coral)
 }
 
 test "a lone grain on still ground stays where it is" {
   var pile = Sand(), dice = Dice(7)
-  grain = Grain { at: grid.center, pigment: :sky }
+  grain = Grain(grid.center, :sky, 0)
   pile.pour([grain], disc())
-  expect shake(edit pile, seesaw(), disc(), 1.0, edit dice).is_empty()
+  heights = seesaw()
+  expect shake(edit pile, Tremor { heights, strength: 1.0, seconds: 0.05 }, disc(), edit dice)
+    .is_empty()
   expect pile.grains == [grain]
+}
+
+test "a knock spreads a heap out, and none of it leaves the plate" {
+  var pile = Sand(), dice = Dice(7)
+  surface = disc()
+  heap = Point { x: 70.0, y: 40.0 }
+  pile.pour(List.filled(1000, Grain(heap, :sky, 0)), surface)
+  for _ in 0..30 { rattle(edit pile, 0.016, surface, edit dice) }
+  expect pile.grains.count(it => it.at().distance_to(heap) > 8.0) > 500
+  expect pile.spill(surface).is_empty()
 }

@@ -2,3 +2,4 @@
 import ../rules/presets { Preset }
 
 pub var plate = Preset.flower.plate()
+pub live surface = @plate.surface()

@@ -1,6 +1,7 @@
 // The dozen patterns, to choose from.
 import ../rules/spectrum { Rank }
 import ../rules/tuning { Tuning }
+import ../state/tray
 import ../state/tuner
 import ./plate_canvas { PlateCanvas }
 
@@ -22,6 +23,11 @@ pub view PatternPanel() {
   </section>
 }
 
+fn strike(rank: Rank) {
+  tuner.choose(rank)
+  tray.knock()
+}
+
 view Thumbnail(tuning: Tuning, rank: Rank) {
   pattern = tuning.spectrum.patterns[rank]
 
@@ -30,11 +36,11 @@ view Thumbnail(tuning: Tuning, rank: Rank) {
     aria-label="Pattern {rank + 1}"
     aria-describedby="hertz-{rank}"
     aria-pressed={tuning.chosen == rank}
-    on.click={tuner.choose(rank)}
+    on.click={strike(rank)}
   >
     <PlateCanvas
       plate={tuning.spectrum.plate}
-      heights={pattern.heights}
+      heights={copy pattern.heights}
       look={:thumbnail}
       size={160}
     />

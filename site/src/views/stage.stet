@@ -1,5 +1,8 @@
 // The full-size plate.
+import browser
+import ../paint/sand_picture
 import ../state/bench
+import ../state/tray
 import ../state/tuner
 import ./plate_canvas { PlateCanvas }
 
@@ -13,5 +16,24 @@ pub view Stage() {
       look={:full_size}
       size={1200}
     />
+    <SandCanvas/>
   </div>
+}
+
+view SandCanvas() {
+  var easel: sand_picture.Easel? = none
+
+  task paint {
+    restart on @easel, tray.frame
+
+    if @easel is some(easel) { easel.paint(tray.pile.grains, tray.falls) }
+  }
+
+  <canvas
+    id="sand"
+    width={sand_picture.size}
+    height={sand_picture.size}
+    aria-hidden="true"
+    on.mount={@easel = sand_picture.Easel.of(element)}
+  ></canvas>
 }

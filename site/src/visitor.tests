@@ -1,0 +1,40 @@
+// What the page tests share: ways to use the page, and to read it back.
+import test_tabs { BrowserTab, css, open_blank_tab, wait }
+
+// The sand moves as far at this frame rate as at a faster one, for a third of the work.
+pub fn arrive() -> BrowserTab {
+  tab = open_blank_tab()
+  tab.set_frame_rate(20)
+  tab.visit("/")
+  wait_for_patterns()
+  tab
+}
+
+// A worker takes 10 ms in a test.
+pub fn wait_for_patterns() { wait(30ms) }
+
+// The grains on the plate, those spilled and those poured.
+pub fn tally(tab: BrowserTab) -> (Int, Int, Int) {
+  figures =
+    tab.texts(css(".tally dd")).map(text => text.replace(",", "").to_int() else panic("{text}"))
+  (figures[0], figures[1], figures[2])
+}
+
+// Where a point of the grid is on a canvas, in the screen's pixels.
+pub fn pixel(tab: BrowserTab, canvas: Str, x: F64, y: F64) -> (F64, F64) {
+  scale = tab.bounding_box(css(canvas)).width / 80.0
+  (x * scale, y * scale)
+}
+
+pub fn color(tab: BrowserTab, canvas: Str, x: F64, y: F64) -> test_tabs.TestColor {
+  (left, top) = pixel(tab, canvas, x, y)
+  tab.color_at(css(canvas), left, top)
+}
+
+// The colors of any sand among the 16 pixels around a point of the grid.
+pub fn sand_near(tab: BrowserTab, x: F64, y: F64) -> List<test_tabs.TestColor> {
+  (left, top) = pixel(tab, "#sand", x, y)
+  List
+    .filled_by(16, i => tab.color_at(css("#sand"), left - 1.5 + F64(i % 4), top - 1.5 + F64(i / 4)))
+    .filter(it => it.a > 0)
+}

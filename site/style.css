@@ -26,3 +26,20 @@ main { counter-reset: step }
 .step h2::before { content: counter(step) / ""; margin-right: 0.55rem; color: var(--brass) }
 
 .pair { display: grid; grid-template-columns: 1fr 1fr; gap: 0.5rem }
+.setting { display: flex; align-items: center; justify-content: space-between; gap: 0.5rem }
+.hint { color: var(--muted-foreground); font-size: 0.8rem }
+
+/* A button that's a small picture over a word. */
+.tile {
+  display: grid;
+  gap: 0.1rem;
+  justify-items: center;
+  padding: 0.3rem 0.2rem 0.15rem;
+  border: 1.5px solid transparent;
+  border-radius: var(--radius);
+  color: var(--muted-foreground);
+  font-size: 0.72rem;
+}
+
+.tile:hover { border-color: var(--border) }
+.tile[aria-pressed="true"] { border-color: var(--brass); color: var(--brass) }

@@ -1,17 +1,39 @@
+import widgets/shortcuts { Command }
+import widgets/tooltips
+import ./state/bench
 import ./views/pattern_panel { PatternPanel }
 import ./views/sand_panel { SandPanel }
+import ./views/shape_panel { ShapePanel }
 import ./views/stage { Stage }
 
+type Shortcut = undo | redo
+
+const commands = [
+  Command { id: Shortcut.undo, label: "Undo", keys: "mod+z" },
+  Command { id: Shortcut.redo, label: "Redo", keys: "mod+shift+z" },
+]
+
+var listener = shortcuts.Listener()
+
+fn press(event: KeyEvent) {
+  shortcut = @listener.press(event, commands) else return
+  match shortcut {
+    :undo => bench.step_back()
+    :redo => bench.step_forward()
+  }
+}
+
 view Page() {
-  <main class="dark">
+  <main class="dark" on.keydown={press(event)}>
     <div class="studio">
       <header class="title">
         <h1>"Sand on a Trembling Plate"</h1>
         <p>"Sand dances off the parts that shake, and gathers along the lines that stay still."</p>
       </header>
-      <div class="left"></div>
+      <div class="left"><ShapePanel/></div>
       <div class="middle"><Stage/></div>
       <div class="right"><PatternPanel/><SandPanel/></div>
     </div>
+    <tooltips.Tooltips/>
   </main>
 }

@@ -38,3 +38,14 @@ pub fn sand_near(tab: BrowserTab, x: F64, y: F64) -> List<test_tabs.TestColor> {
     .filled_by(16, i => tab.color_at(css("#sand"), left - 1.5 + F64(i % 4), top - 1.5 + F64(i / 4)))
     .filter(it => it.a > 0)
 }
+
+pub fn frequencies(tab: BrowserTab) -> List<Int> {
+  tab.texts(css(".hertz")).map(text => text.replace(" Hz", "").to_int() else panic("{text}"))
+}
+
+pub fn start_from(tab: BrowserTab, preset: Str) {
+  tab.click(preset)
+  wait_for_patterns()
+}
+
+pub fn has_plate_at(tab: BrowserTab, x: F64, y: F64) -> Bool { color(tab, "#plate", x, y).a == 255 }

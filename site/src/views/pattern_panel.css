@@ -11,21 +11,7 @@
 .patterns.stale { opacity: 0.55; transition-delay: 0.15s }
 .patterns li { position: relative; aspect-ratio: 5 / 6; border-radius: var(--radius); background: var(--table) }
 
-.thumbnail {
-  display: grid;
-  gap: 0;
-  justify-items: center;
-  width: 100%;
-  height: 100%;
-  padding: 0.25rem 0.2rem 0.1rem;
-  border: 1.5px solid transparent;
-  border-radius: var(--radius);
-  color: var(--muted-foreground);
-  font-size: 0.72rem;
-}
-
-.thumbnail :global(canvas) { width: 100% }
-.thumbnail:hover { border-color: var(--border) }
-.thumbnail[aria-pressed="true"] { border-color: var(--brass); color: var(--brass) }
+.tile { gap: 0; width: 100%; height: 100% }
+.tile :global(canvas) { width: 100% }
 .rank { position: absolute; top: 0.1rem; left: 0.3rem; font-size: 0.62rem }
 .hertz { font-variant-numeric: tabular-nums }

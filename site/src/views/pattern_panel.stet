@@ -32,7 +32,7 @@ view Thumbnail(tuning: Tuning, rank: Rank) {
   pattern = tuning.spectrum.patterns[rank]
 
   <button
-    class="plain thumbnail"
+    class="plain tile"
     aria-label="Pattern {rank + 1}"
     aria-describedby="hertz-{rank}"
     aria-pressed={tuning.chosen == rank}

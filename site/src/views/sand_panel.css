@@ -1,19 +1,5 @@
 .jars { display: grid; grid-template-columns: repeat(6, minmax(0, 1fr)); gap: 0.15rem }
 
-.jar {
-  display: grid;
-  gap: 0.1rem;
-  justify-items: center;
-  padding: 0.35rem 0 0.15rem;
-  border: 1.5px solid transparent;
-  border-radius: var(--radius);
-  color: var(--muted-foreground);
-  font-size: 0.7rem;
-}
-
-.jar:hover { border-color: var(--border) }
-.jar[aria-pressed="true"] { border-color: var(--brass); color: var(--foreground) }
-
 .heap {
   width: 36px;
   height: 20px;

@@ -33,7 +33,7 @@ view Jar(pigment: Pigment) {
   color = sand_picture.color_of(pigment)
 
   <button
-    class="plain jar"
+    class="plain tile"
     aria-pressed={tray.pigment == pigment}
     on.click={tray.choose_pigment(pigment)}
   >

@@ -39,6 +39,17 @@ pub fn Tuning.offers(self, partner: Rank) -> Bool {
   can_blend(@spectrum, @chosen, partner)
 }
 
+pub fn Tuning.partners(self) -> List<Rank> {
+  claim every rank: Rank { result.has(rank) == @offers(rank) }
+
+  var partners = List<Rank>()
+  for rank in 0..spectrum.pattern_count {
+    if @offers(rank) { partners.push(rank) }
+  }
+
+  partners
+}
+
 // Drives the plate at this pattern alone.
 pub fn Tuning.choose(edit self, rank: Rank) {
   @blend = none

@@ -1,7 +1,7 @@
 // The plate's patterns, and the choice among them.
 import worker
 import ../rules/spectrum { Rank, Spectrum }
-import ../rules/tuning { Tuning }
+import ../rules/tuning { Blend, Tuning }
 import ./bench
 
 const first_choice = 11
@@ -28,4 +28,8 @@ task solve {
 
 pub fn choose(rank: Rank) {
   if edit @latest is some(latest) { latest.choose(rank) }
+}
+
+pub fn set_blend(blend: Blend) {
+  if edit @latest is some(latest) { latest.set_blend(blend) }
 }

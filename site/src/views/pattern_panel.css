@@ -15,3 +15,4 @@
 .tile :global(canvas) { width: 100% }
 .rank { position: absolute; top: 0.1rem; left: 0.3rem; font-size: 0.62rem }
 .hertz { font-variant-numeric: tabular-nums }
+.tile.blended { border: 1.5px dashed var(--brass); color: var(--brass) }

@@ -3,6 +3,7 @@ import ../rules/spectrum { Rank }
 import ../rules/tuning { Tuning }
 import ../state/tray
 import ../state/tuner
+import ./blender { Blender }
 import ./plate_canvas { PlateCanvas }
 
 pub view PatternPanel() {
@@ -20,6 +21,7 @@ pub view PatternPanel() {
         </li>
       }
     </ol>
+    if tuner.latest is some(tuning) { <Blender tuning={tuning}/> }
   </section>
 }
 
@@ -33,6 +35,7 @@ view Thumbnail(tuning: Tuning, rank: Rank) {
 
   <button
     class="plain tile"
+    class.blended={tuning.blend?.partner == rank}
     aria-label="Pattern {rank + 1}"
     aria-describedby="hertz-{rank}"
     aria-pressed={tuning.chosen == rank}

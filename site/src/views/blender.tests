@@ -1,0 +1,46 @@
+import test_tabs { BrowserTab, css }
+import ../visitor { arrive, caption, color, start_from, wait_for_patterns }
+
+with test_tabs
+
+fn offers(tab: BrowserTab) -> List<Text> { tab.texts(css(".offers button")) }
+
+// The plate is bare slate where it's still, and tinted where it swings.
+fn is_still(tab: BrowserTab, x: F64, y: F64) -> Bool {
+  tint = color(tab, "#plate", x, y)
+  (tint.r - 0x27).abs() <= 2 and (tint.b - 0x31).abs() <= 2
+}
+
+test "a drum's twin patterns are offered for blending, and its lone ones aren't" {
+  tab = arrive()
+  start_from(tab, "Drum")
+  tab.click("Pattern 5")
+  expect offers(tab) == ["No. 4"]
+  tab.click("Pattern 6")
+  expect offers(tab).is_empty() and tab.has_text(css(".blender"), "No. 6 stands alone.")
+}
+
+test "a blend can be mixed, flipped and switched off" {
+  tab = arrive()
+  start_from(tab, "Drum")
+  tab.click("Pattern 2")
+  expect is_still(tab, 40.0, 25.0) and not is_still(tab, 55.0, 25.0)
+  tab.click("Blend with No. 3")
+  expect caption(tab) == "Nos. 2 + 3 · 350 Hz" and is_still(tab, 55.0, 25.0)
+  tab.click("Flip")
+  expect caption(tab) == "Nos. 2 − 3 · 350 Hz" and is_still(tab, 25.0, 25.0)
+  tab.type("Mix", "100")
+  expect tab.is_visible("100% No. 3") and is_still(tab, 25.0, 40.0)
+  tab.click("Blend with No. 3")
+  expect caption(tab) == "No. 2 · 350 Hz" and not tab.is_visible("Mix")
+}
+
+test "stretching the plate parts the frequencies, and ends the blend" {
+  tab = arrive()
+  start_from(tab, "Drum")
+  tab.click("Pattern 2")
+  tab.click("Blend with No. 3")
+  tab.type("Stretch", "50")
+  wait_for_patterns()
+  expect caption(tab).starts_with("No. 2 ·") and offers(tab).is_empty()
+}

@@ -51,3 +51,9 @@ pub fn start_from(tab: BrowserTab, preset: Str) {
 pub fn has_plate_at(tab: BrowserTab, x: F64, y: F64) -> Bool { color(tab, "#plate", x, y).a == 255 }
 
 pub fn caption(tab: BrowserTab) -> Text { tab.texts(css(".caption"))[0] }
+
+pub fn click_plate(tab: BrowserTab, x: F64, y: F64) {
+  tab.point_at(css("#hand"), x, y)
+  tab.pointer_down()
+  tab.pointer_up()
+}

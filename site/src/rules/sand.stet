@@ -6,6 +6,8 @@ import ./grid { Field, Point }
 // The most grains that the plate holds. More would bury the lines, and slow the page.
 pub const capacity = 48_000
 
+pub const stream_radius = 5.0
+
 pub table Pigment | label: Str {
   ivory           | "Ivory"
   saffron         | "Saffron"
@@ -51,16 +53,23 @@ pub fn Sand.new() -> Sand { Sand {} }
 // The surface is a plate's, which is positive wherever there's something to lie on.
 pub fn Grain.is_on(self, surface: Field) -> Bool { surface.at(@at()) >= 0.0 }
 
-// A grain that misses the plate is spilled. Once the plate is full, the rest stay in the jar.
-pub fn Sand.pour(edit self, grains: [Grain], surface: Field) {
+// Returns the grains that missed the plate, which are spilled. Once the plate is full, the rest
+// stay in the jar.
+pub fn Sand.pour(edit self, grains: [Grain], surface: Field) -> ignorable List<Grain> {
   claim @poured == old @poured + grains.size or @grains.size == capacity
   claim old @poured <= @poured <= old @poured + grains.size
+  claim @spilled == old @spilled + result.size
+  claim every grain in result { not grain.is_on(surface) }
 
+  var missed = List<Grain>()
   for grain in grains {
-    if @grains.size == capacity { return }
+    if @grains.size == capacity { break }
     @poured += 1
-    if grain.is_on(surface) { @grains.push(grain) } else { @spilled += 1 }
+    if grain.is_on(surface) { @grains.push(grain) } else { missed.push(grain) }
   }
+
+  @spilled += missed.size
+  missed
 }
 
 // `destination` is also told how many of the grains on the plate were poured before this one.
@@ -104,7 +113,7 @@ pub fn stream(
 ) -> List<Grain> {
   List.filled_by(count, _ => {
     spout = from + (to - from) * dice.roll()
-    landing = spout + Point { x: 5.0 * dice.wobble(), y: 0.0 }.turned(tau * dice.roll())
+    landing = spout + Point { x: stream_radius * dice.wobble(), y: 0.0 }.turned(tau * dice.roll())
     Grain(landing, pigment, dice.byte())
   })
 }

@@ -1,5 +1,6 @@
 // The sand on the plate, and the trembling that moves it.
 import ../rules/dice { Dice }
+import ../rules/grid { Point }
 import ../rules/sand { Grain, Pigment, Sand }
 import ../rules/shaking
 import ./bench
@@ -34,7 +35,15 @@ pub live is_full = @pile.grains.size == sand.capacity
 pub fn choose_pigment(choice: Pigment) { @pigment = choice }
 
 pub fn sprinkle() {
-  @pile.pour(sand.sprinkling(bench.surface, handful, @pigment, edit @rolls), bench.surface)
+  land(sand.sprinkling(bench.surface, handful, @pigment, edit @rolls))
+}
+
+pub fn pour(from: Point, to: Point, count: Size) {
+  land(sand.stream(from, to, count, @pigment, edit @rolls))
+}
+
+fn land(grains: [Grain]) {
+  drop(@pile.pour(grains, bench.surface))
   disturb()
 }
 

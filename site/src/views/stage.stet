@@ -4,6 +4,7 @@ import ../paint/sand_picture
 import ../state/bench
 import ../state/tray
 import ../state/tuner
+import ./hand_layer { HandLayer }
 import ./plate_canvas { PlateCanvas }
 
 pub view Stage() {
@@ -17,6 +18,7 @@ pub view Stage() {
       size={1200}
     />
     <SandCanvas/>
+    <HandLayer/>
   </div>
 }
 

@@ -1,0 +1,48 @@
+import test_tabs { css, wait }
+import ../visitor { arrive, click_plate, sand_near, tally }
+
+with test_tabs
+
+test "a click pours a pinch, and one beside the plate is all spilled" {
+  tab = arrive()
+  tab.click("Tip it off")
+  click_plate(tab, 25.0, 50.0)
+  click_plate(tab, 4.0, 4.0)
+  expect tally(tab) == (300, 16_300, 16_600)
+}
+
+test "sand flows for as long as the button is held" {
+  tab = arrive()
+  tab.point_at(css("#hand"), 30.0, 30.0)
+  tab.pointer_down()
+  wait(1s)
+  tab.point_at(css("#hand"), -10.0, 30.0)
+  tab.pointer_up()
+  poured = tally(tab).2
+  expect 23_500 < poured <= 24_300
+  wait(500ms)
+  expect tally(tab).2 == poured
+}
+
+test "a second finger doesn't end a pour, but an interruption does" {
+  tab = arrive()
+  tab.finger_down(css("#hand"), 30.0, 30.0)
+  tab.finger_down(css("#hand"), 50.0, 50.0, finger: 2)
+  tab.finger_up(finger: 2)
+  wait(300ms)
+  tab.cancel_touch()
+  poured = tally(tab).2
+  expect poured > 17_000
+  wait(300ms)
+  expect tally(tab).2 == poured
+}
+
+test "the keyboard aims and pours" {
+  tab = arrive()
+  tab.click("Tip it off")
+  for _ in 0..3 { tab.press_in(css("#hand"), "shift+left") }
+  for _ in 0..4 { tab.press("enter") }
+  wait(1s)
+  expect tally(tab) == (1200, 16_000, 17_200)
+  expect not sand_near(tab, 25.0, 40.0).is_empty() and sand_near(tab, 55.0, 40.0).is_empty()
+}

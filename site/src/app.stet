@@ -5,6 +5,7 @@ import ./views/pattern_panel { PatternPanel }
 import ./views/sand_panel { SandPanel }
 import ./views/shape_panel { ShapePanel }
 import ./views/stage { Stage }
+import ./views/toolbar { Toolbar }
 
 type Shortcut = undo | redo
 
@@ -31,7 +32,7 @@ view Page() {
         <p>"Sand dances off the parts that shake, and gathers along the lines that stay still."</p>
       </header>
       <div class="left"><ShapePanel/></div>
-      <div class="middle"><Stage/></div>
+      <div class="middle"><Stage/><Toolbar/></div>
       <div class="right"><PatternPanel/><SandPanel/></div>
     </div>
     <tooltips.Tooltips/>

@@ -45,6 +45,13 @@ pub fn Mark.radius(self) -> F64 {
   }
 }
 
+pub fn Mark.moved_to(self, center: Point) -> Mark {
+  match self {
+    :hole(hole) => :hole(Hole { ..hole, center })
+    :pin(_) => :pin(Node.nearest(center))
+  }
+}
+
 // A mark that the dials have left outside stays in the design, and counts again once it fits.
 pub fn Mark.fits(self, outline: Outline) -> Bool {
   depth = outline.depth(@center())

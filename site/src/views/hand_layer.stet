@@ -1,6 +1,8 @@
 // The clear layer over the plate, which hears the pointer and the keys and shows where they aim.
 import ../rules/grid { Point }
+import ../rules/plate { Mark }
 import ../rules/sand
+import ../state/bench
 import ../state/hand
 
 pub view HandLayer() {
@@ -20,10 +22,33 @@ pub view HandLayer() {
     on.blur={hand.withdraw()}
     on.keydown={steer(event)}
   >
-    if hand.aim is some(aim) {
-      <circle class="spout" cx={aim.x} cy={aim.y} r={sand.stream_radius}/>
-    }
+    <Stranded/>
+    if hand.aim is some(aim) { <Sights aim={aim}/> }
   </svg>
+}
+
+// The marks that the dials have left no room for.
+view Stranded() {
+  outline = bench.plate.shape.outline()
+
+  for i, mark in bench.plate.marks() key i {
+    if not mark.fits(outline) { <Ring mark={mark} class="stranded"/> }
+  }
+}
+
+view Sights(aim: Point) {
+  if hand.tool == :pour {
+    <circle class="spout" cx={aim.x} cy={aim.y} r={sand.stream_radius}/>
+  }
+  <circle class="dot" cx={aim.x} cy={aim.y} r="0.25"/>
+  for i, mark in hand.targets(aim) key i {
+    is_welcome = hand.tool != :remove and bench.plate.refusal(mark) is none
+    <Ring mark={mark} class={if is_welcome { "welcome" } else { "unwelcome" }}/>
+  }
+}
+
+view Ring(mark: Mark, ...circle) {
+  <circle cx={mark.center().x} cy={mark.center().y} r={mark.radius()} .../>
 }
 
 fn on_grid(event: PointerEvent) -> Point {

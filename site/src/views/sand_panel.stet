@@ -2,6 +2,7 @@
 import icons { Icon }
 import ../paint/sand_picture
 import ../rules/sand { Pigment }
+import ../state/hand
 import ../state/tray
 
 pub view SandPanel() {
@@ -29,14 +30,15 @@ pub view SandPanel() {
   </section>
 }
 
+fn take_jar(pigment: Pigment) {
+  tray.choose_pigment(pigment)
+  hand.pick_up(:pour)
+}
+
 view Jar(pigment: Pigment) {
   color = sand_picture.color_of(pigment)
 
-  <button
-    class="plain tile"
-    aria-pressed={tray.pigment == pigment}
-    on.click={tray.choose_pigment(pigment)}
-  >
+  <button class="plain tile" aria-pressed={tray.pigment == pigment} on.click={take_jar(pigment)}>
     <span class="heap" style.background-color="rgb({color.red} {color.green} {color.blue})"></span>
     {pigment.label}
   </button>

@@ -1,0 +1,76 @@
+// The tools that work on the plate itself, with a line on how to use the one in hand.
+import icons { Icon }
+import ../rules/plate { HoleSize, Refusal }
+import ../rules/repeat { Repeat }
+import ../state/bench
+import ../state/hand { Tool }
+import ./choices { Choices }
+
+pub view Toolbar() {
+  <div class="toolbar">
+    <Choices title="Tool" items={Tool.all} chosen={hand.tool} on.choose={hand.pick_up(value)}>
+      view label(tool) { <ToolLabel tool={tool}/> }
+    </Choices>
+    <p class="hint advice" class.refused={hand.refusal is not none} role="status">
+      if hand.refusal is some(refusal) { {excuse(refusal)} } else { {advice(hand.tool)} }
+    </p>
+    <div class="options"><Options/></div>
+  </div>
+}
+
+view ToolLabel(tool: Tool) {
+  match tool {
+    :pour => { <Icon name={icons.hourglass}/>"Pour" }
+    :punch => { <Icon name={icons.circle_dashed}/>"Punch" }
+    :pin => { <Icon name={icons.pin}/>"Pin" }
+    :remove => { <Icon name={icons.eraser}/>"Remove" }
+  }
+}
+
+view Options() {
+  if hand.tool == :punch {
+    <Choices
+      title="Hole size"
+      items={HoleSize.all}
+      chosen={hand.hole_size}
+      on.choose={hand.choose_hole_size(value)}
+    >
+      view label(size) { {size.label} }
+    </Choices>
+  }
+  if hand.tool is :punch | :pin {
+    <Choices
+      title="Repeat"
+      items={Repeat.all}
+      chosen={hand.repetition}
+      on.choose={hand.choose_repetition(value)}
+    >
+      view label(choice) { {choice.label} }
+    </Choices>
+  }
+  if hand.tool == :remove {
+    <button
+      class="small"
+      disabled={bench.plate.marks().is_empty()}
+      on.click={hand.remove(bench.plate.marks())}
+    >
+      "Remove them all"
+    </button>
+  }
+}
+
+table advice(tool: Tool) -> Str {
+  :pour   => "Press and drag over the plate to pour sand."
+  :punch  => "Press on the plate to punch a hole. Sand falls through it."
+  :pin    => "Press on the plate to pin that point. It stays still in every pattern."
+  :remove => "Press on a hole to mend it, or on a pin to pull it out."
+}
+
+fn excuse(refusal: Refusal) -> Text {
+  match refusal {
+    :off_plate => "One didn't fit. Try farther from the edge."
+    :crowded => "One didn't fit. Try farther from the other holes and pins."
+    :too_many_holes => "A plate takes {plate.max_holes} holes at most."
+    :too_many_pins => "A plate takes {plate.max_pins} pins at most."
+  }
+}

@@ -1,0 +1,73 @@
+import test_tabs { BrowserTab, css, wait }
+import ../visitor {
+  arrive, click_plate, color, frequencies, has_plate_at, start_from, tally, wait_for_patterns,
+}
+
+with test_tabs
+
+fn has_pin_at(tab: BrowserTab, x: F64, y: F64) -> Bool { color(tab, "#plate", x, y).r > 200 }
+
+test "a punched hole drops the sand that lay there, and can be mended" {
+  tab = arrive()
+  start_from(tab, "Drum")
+  tab.click("Tip it off")
+  tab.click("Sprinkle all over")
+  tab.click("Punch")
+  tab.click("Large")
+  click_plate(tab, 30.0, 50.0)
+  expect not has_plate_at(tab, 37.0, 50.0) and has_plate_at(tab, 39.0, 50.0)
+
+  // The hole is (8 / 37)² of the plate, which is 748 grains of 16,000.
+  expect 660 < 16_000 - tally(tab).0 < 840
+
+  tab.click("Remove")
+  click_plate(tab, 33.0, 50.0)
+  expect has_plate_at(tab, 30.0, 50.0) and tab.is_disabled("Remove them all")
+}
+
+test "pins go in all round, raise the pitch, and are undone together" {
+  tab = arrive()
+  start_from(tab, "Drum")
+  tab.click("Pin")
+  tab.click("All round")
+  click_plate(tab, 50.0, 20.0)
+  wait_for_patterns()
+  places = [(50.0, 20.0), (60.0, 50.0), (30.0, 60.0), (20.0, 30.0)]
+  for (x, y) in places { expect has_pin_at(tab, x, y) }
+  expect frequencies(tab)[0] > 240
+  tab.click("Undo")
+  for (x, y) in places { expect not has_pin_at(tab, x, y) }
+}
+
+test "a mark that doesn't fit is shown in red, explained, and leaves nothing to undo" {
+  tab = arrive()
+  tab.click("Punch")
+  tab.point_at(css("#hand"), 25.0, 40.0)
+  expect tab.count(css(".welcome")) == 1
+  click_plate(tab, 5.0, 40.0)
+  expect tab.count(css(".unwelcome")) == 1
+  expect tab.is_visible("One didn't fit. Try farther from the edge.")
+  click_plate(tab, 42.0, 40.0)
+  expect tab.is_visible("One didn't fit. Try farther from the other holes and pins.")
+  expect tab.is_disabled("Undo") and tally(tab).2 == 16_000
+  wait(4s)
+  expect tab.has_text(css(".advice"), "punch a hole")
+}
+
+test "a hole that the dials squeeze out is outlined, and comes back" {
+  tab = arrive()
+  tab.click("Punch")
+  click_plate(tab, 23.0, 40.0)
+  tab.type("Waist", "100")
+  expect tab.count(css(".stranded")) == 1 and has_plate_at(tab, 25.0, 40.0)
+  tab.type("Waist", "0")
+  expect tab.count(css(".stranded")) == 0 and not has_plate_at(tab, 25.0, 40.0)
+}
+
+test "choosing a color goes back to pouring" {
+  tab = arrive()
+  tab.click("Pin")
+  tab.click("Jade")
+  click_plate(tab, 25.0, 40.0)
+  expect tally(tab).2 == 16_300 and not has_pin_at(tab, 25.0, 40.0)
+}

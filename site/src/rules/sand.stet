@@ -8,6 +8,7 @@ pub const capacity = 48_000
 
 pub const stream_radius = 5.0
 
+// Saved prints name a pigment by its position here, so add any new one at the end.
 pub table Pigment | label: Str {
   ivory           | "Ivory"
   saffron         | "Saffron"

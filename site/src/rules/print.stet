@@ -1,0 +1,69 @@
+// A print is a lasting copy of where the sand lay. Several can be taken on one sheet.
+import json { Json }
+import ./plate { Plate }
+import ./sand { Grain, Pigment }
+
+pub const max_layers = 4
+const bytes_per_grain = 6
+
+pub table Paper | label: Str {
+  charcoal      | "Charcoal"
+  indigo        | "Indigo"
+  cream         | "Cream"
+}
+
+// The grains are packed, since as JSON they'd take six times the room.
+pub data Layer { plate: Plate, caption: Text, packed: List<u8> }
+
+pub fn Layer.of(plate: Plate, caption: Str, grains: [Grain]) -> Layer {
+  claim result.grain_count() == grains.size
+
+  var packed = List<u8>()
+  for grain in grains {
+    packed.put_be16(grain.x)
+    packed.put_be16(grain.y)
+    packed.push(u8(Int(grain.pigment)))
+    packed.push(grain.weight)
+  }
+
+  Layer { plate, caption, packed }
+}
+
+pub fn Layer.grain_count(self) -> Int { @packed.size / bytes_per_grain }
+
+// A saved layer may have been damaged, so this leaves out any grain that it can't read.
+pub fn Layer.grains(self) -> List<Grain> {
+  var grains = List<Grain>()
+  for bytes in @packed.chunks(bytes_per_grain) {
+    if unpack(bytes) is some(grain) { grains.push(grain) }
+  }
+
+  grains
+}
+
+fn unpack(bytes: [u8]) -> Grain? {
+  Grain {
+    x: try bytes.be16(0),
+    y: try bytes.be16(2),
+    pigment: try Pigment.all.get(try bytes.get(4)),
+    weight: try bytes.get(5),
+  }
+}
+
+pub data Print { number: Int, paper: Paper, layers: List<Layer> }
+  where 1 <= layers.size <= max_layers
+
+pub Print is Json
+
+pub fn Print.has_room(self) -> Bool { @layers.size < max_layers }
+pub fn Print.top_layer(self) -> read Layer { @layers[@layers.size - 1] }
+pub fn Print.grain_count(self) -> Int { @layers.sum(layer => layer.grain_count()) }
+
+pub fn Print.overprint(edit self, take layer: Layer) {
+  if @has_room() { @layers.push(layer) }
+}
+
+// The first layer stays.
+pub fn Print.lift_top_layer(edit self) {
+  if @layers.size > 1 { @layers.truncate(@layers.size - 1) }
+}

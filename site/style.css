@@ -20,7 +20,7 @@ h2 { font-size: 1.05rem }
 
 /* The panels are numbered in the order that a visitor would use them. */
 main { counter-reset: step }
-.step { display: grid; gap: 0.65rem; counter-increment: step }
+.step { display: grid; grid-template-columns: minmax(0, 1fr); gap: 0.65rem; counter-increment: step }
 .step > header { display: flex; align-items: center; gap: 0.15rem }
 .step h2 { margin-right: auto }
 .step h2::before { content: counter(step) / ""; margin-right: 0.55rem; color: var(--brass) }

@@ -1,7 +1,9 @@
 import widgets/shortcuts { Command }
+import widgets/toasts
 import widgets/tooltips
 import ./state/bench
 import ./views/pattern_panel { PatternPanel }
+import ./views/print_panel { PrintPanel }
 import ./views/sand_panel { SandPanel }
 import ./views/shape_panel { ShapePanel }
 import ./views/stage { Stage }
@@ -33,8 +35,9 @@ view Page() {
       </header>
       <div class="left"><ShapePanel/></div>
       <div class="middle"><Stage/><Toolbar/></div>
-      <div class="right"><PatternPanel/><SandPanel/></div>
+      <div class="right"><PatternPanel/><SandPanel/><PrintPanel/></div>
     </div>
+    <toasts.ToastList/>
     <tooltips.Tooltips/>
   </main>
 }

@@ -1,0 +1,36 @@
+// The buttons that take a print, and the shelf of those that have been kept.
+import icons { Icon }
+import ../state/shelf
+import ./print_canvas { PrintCanvas }
+import ./print_dialog { PrintDialog }
+
+pub view PrintPanel() {
+  <section class="step" aria-labelledby="print-title">
+    <header><h2 id="print-title">"Take it home"</h2></header>
+    <div class="pair">
+      <button class="primary" disabled={not shelf.can_print} on.click={shelf.keep()}>
+        <Icon name={icons.stamp}/>"Keep a print"
+      </button>
+    </div>
+    if shelf.ids.is_empty() {
+      <p class="hint">"Your prints will stand here, and stay in this browser."</p>
+    } else {
+      <ul class="shelf">
+        for id in shelf.ids { <Miniature id={id}/> }
+      </ul>
+    }
+  </section>
+  if shelf.open_id is some(id) and shelf.prints.get(id) is some(sheet) {
+    <PrintDialog id={id} sheet={sheet}/>
+  }
+}
+
+view Miniature(id: Str) {
+  sheet = shelf.prints.get(id) else return
+
+  <li>
+    <button class="plain" aria-label="Open print {sheet.number}" on.click={shelf.open(id)}>
+      <PrintCanvas sheet={sheet} size={160}/>
+    </button>
+  </li>
+}

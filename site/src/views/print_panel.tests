@@ -1,0 +1,57 @@
+import test_tabs { BrowserTab, TestColor, css, wait }
+import ../visitor { arrive, tally, wait_for_patterns }
+
+with test_tabs
+
+// The grid's corner is 10 hundredths of the sheet's width from its top and its left.
+fn print_color(tab: BrowserTab, x: F64, y: F64) -> TestColor {
+  scale = tab.bounding_box(css("#print")).width / 100.0
+  tab.color_at(css("#print"), (x + 10.0) * scale, (y + 10.0) * scale)
+}
+
+fn has_saffron_near(tab: BrowserTab, x: F64, y: F64) -> Bool {
+  [-0.2, -0.1, 0.0, 0.1, 0.2].any(step => print_color(tab, x + step, y + step).r > 150)
+}
+
+fn layers(tab: BrowserTab) -> List<Text> { tab.texts(css(".layers li")) }
+
+test "a print shows the sand where it lay, and leaves it on the plate" {
+  set_time_limit(120s)
+  tab = arrive()
+  tab.click("Pattern 2")
+  wait(9s)
+  before = tally(tab)
+  tab.click("Keep a print")
+  wait(500ms)
+  expect layers(tab) == ["No. 2 · 178 Hz {before.0.with_commas()} grains"]
+  expect has_saffron_near(tab, 25.0, 40.0) and not has_saffron_near(tab, 40.0, 25.0)
+  tab.click("Close")
+  expect tally(tab) == before
+}
+
+test "a print and its paper outlast a reload, and it downloads as a large PNG" {
+  set_time_limit(120s)
+  tab = arrive()
+  tab.click("Keep a print")
+  tab.click("Cream")
+  wait(500ms)
+  tab.reload()
+  wait(500ms)
+  tab.click("Open print 1")
+  expect print_color(tab, -8.0, -8.0) == TestColor { r: 0xf3, g: 0xea, b: 0xd6, a: 255 }
+  tab.click("Download")
+  wait(500ms)
+  [file] = tab.downloads() else panic("there should be one download")
+  expect file.name == "sand-print-1.png" and file.body[1..4] == "PNG".bytes
+  expect file.body.be32(16) == 2000 and file.body.be32(20) == 2400
+}
+
+test "there's no printing a bare plate, or one whose patterns aren't ready" {
+  tab = arrive()
+  tab.click("Square")
+  expect tab.is_disabled("Keep a print")
+  wait_for_patterns()
+  expect tab.is_enabled("Keep a print")
+  tab.click("Tip it off")
+  expect tab.is_disabled("Keep a print")
+}

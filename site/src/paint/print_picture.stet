@@ -14,23 +14,23 @@ const serif = `"Iowan Old Style", "Palatino Linotype", Palatino, Georgia, serif`
 
 table stock(paper: Paper) -> Str {
   :charcoal => "#181716"
-  :indigo => "#141f42"
-  :cream => "#f3ead6"
+  :indigo   => "#141f42"
+  :cream    => "#f3ead6"
 }
 
 table ink(paper: Paper) -> Str {
   :charcoal or :indigo => "#e9dfc9"
-  :cream => "#3a3028"
+  :cream               => "#3a3028"
 }
 
 // The sand's own colors would be lost on pale paper, so there each prints as a deeper one.
 table deep_code(pigment: Pigment) -> Int {
-  :ivory => 0x3a3028
+  :ivory   => 0x3a3028
   :saffron => 0xc9820a
-  :coral => 0xcf3f22
-  :rose => 0xb83a7a
-  :sky => 0x1f66ad
-  :jade => 0x12805c
+  :coral   => 0xcf3f22
+  :rose    => 0xb83a7a
+  :sky     => 0x1f66ad
+  :jade    => 0x12805c
 }
 
 // The canvas has to be five wide to six high.
@@ -78,7 +78,10 @@ fn paint_grains(pen: CanvasRenderingContext2D, grains: [Grain], paper: Paper, st
   radius = 0.07 * F64(stride).sqrt()
   for i in 0..grains.size by stride {
     grain = grains[i]
-    if i == 0 or grain.pigment != grains[i - stride].pigment { pen.fill_style = color_on(paper, grain.pigment) }
+    if i == 0 or grain.pigment != grains[i - stride].pigment {
+      pen.fill_style = color_on(paper, grain.pigment)
+    }
+
     glint = sand_picture.glint(grain)
     pen.global_alpha = 0.6 + 0.4 * glint
     pen.begin_path()
@@ -88,7 +91,12 @@ fn paint_grains(pen: CanvasRenderingContext2D, grains: [Grain], paper: Paper, st
 }
 
 fn color_on(paper: Paper, pigment: Pigment) -> Text {
-  color = if paper == :cream { Color.hex(deep_code(pigment)) } else { sand_picture.color_of(pigment) }
+  color = if paper == :cream {
+    Color.hex(deep_code(pigment))
+  } else {
+    sand_picture.color_of(pigment)
+  }
+
   "rgb({color.red} {color.green} {color.blue})"
 }
 
@@ -105,5 +113,9 @@ fn paint_captions(pen: CanvasRenderingContext2D, sheet: Print) {
 
   pen.global_alpha = 0.65
   pen.font = "2px {serif}"
-  pen.fill_text("{sheet.grain_count().with_noun("grain", "grains")} of sand on a trembling plate", width / 2.0, y + 0.5)
+  pen.fill_text(
+    "{sheet.grain_count().with_noun("grain", "grains")} of sand on a trembling plate",
+    width / 2.0,
+    y + 0.5,
+  )
 }

@@ -16,8 +16,12 @@ pub live ids = @prints.keys().sorted_by(id => (-@prints[id].number, copy id))
 // The print that's being looked at.
 pub var open_id: Text? = none
 
+live newest = @ids.first().map(id => @prints[id])
+live next_number = (@newest?.number else 0) + 1
+
 // A changed plate has no caption until its patterns have been worked out.
-pub live can_print = tuner.is_current and not tray.pile.grains.is_empty()
+pub live can_print = tuner.is_current and not tray.pile.grains.is_empty() and not @saved.is_loading
+pub live can_overprint = @can_print and (@newest?.has_room() else false)
 
 fn impression() -> Layer? {
   if not @can_print { return none }
@@ -26,14 +30,21 @@ fn impression() -> Layer? {
 
 // A new print is on the same paper as the last.
 pub fn keep() {
-  var sheet = Print { number: 1, paper: :charcoal, layers: [impression() else return] }
-  if @ids.first() is some(newest) {
-    sheet.number = @prints[newest].number + 1
-    sheet.paper = @prints[newest].paper
-  }
-
+  layer = impression() else return
   id = page.uuid()
-  @saved.set(id, sheet)
+  @saved.set(id, Print {
+    number: @next_number,
+    paper: @newest?.paper else :charcoal,
+    layers: [layer],
+  })
+
+  open(id)
+}
+
+pub fn overprint_newest() {
+  layer = impression() else return
+  id = @ids.first() else return
+  @saved.change(id, sheet => sheet.overprint(layer))
   open(id)
 }
 
@@ -41,3 +52,15 @@ pub fn open(id: Str) { @open_id = id }
 pub fn close() { @open_id = none }
 
 pub fn choose_paper(id: Str, paper: Paper) { @saved.change(id, sheet => sheet.paper = paper) }
+pub fn lift_top_layer(id: Str) { @saved.change(id, sheet => sheet.lift_top_layer()) }
+
+pub fn delete(id: Str) {
+  close()
+  @saved.remove(id)
+}
+
+// Another print may have been given its number since it was deleted.
+pub fn restore(id: Str, sheet: Print) {
+  is_taken = @prints.any((_, other) => other.number == sheet.number)
+  @saved.set(id, Print { ..sheet, number: if is_taken { @next_number } else { sheet.number } })
+}

@@ -12,6 +12,8 @@
 .details :global(.segmented button) { flex: 1 }
 .layers { display: grid; gap: 0.5rem; margin: 0 0 0.5rem; padding: 0; list-style: none }
 .layers span { display: block }
+.afterthoughts { display: grid; padding-top: 0.5rem; border-top: 1px solid var(--border) }
+.afterthoughts button { justify-content: start }
 
 @media (max-width: 40rem) {
   .spread { flex-direction: column; align-items: center }

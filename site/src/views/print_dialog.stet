@@ -4,7 +4,9 @@ import icons { Icon }
 import widgets/dialog
 import widgets/toasts
 import ../rules/print { Paper, Print }
+import ../state/bench
 import ../state/shelf
+import ../state/tray
 import ./choices { Choices }
 import ./print_canvas { PrintCanvas }
 
@@ -15,20 +17,67 @@ pub view PrintDialog(id: Str, sheet: Print) {
       <div class="details">
         <div class="setting">
           <h2 id="viewer-title">"Print {sheet.number}"</h2>
-          <button class="ghost icon" aria-label="Close" on.click={shelf.close()}><Icon name={icons.x}/></button>
+          <button class="ghost icon" aria-label="Close" on.click={shelf.close()}>
+            <Icon name={icons.x}/>
+          </button>
         </div>
         <ol class="layers">
           for i, layer in sheet.layers key i {
-            <li>"{layer.caption} " <span class="hint">{layer.grain_count().with_noun("grain", "grains")}</span></li>
+            <li>
+              "{layer.caption} "
+              <span class="hint">{layer.grain_count().with_noun("grain", "grains")}</span>
+            </li>
           }
         </ol>
-        <Choices title="Paper" items={Paper.all} chosen={sheet.paper} on.choose={shelf.choose_paper(id, value)}>
+        <Choices
+          title="Paper"
+          items={Paper.all}
+          chosen={sheet.paper}
+          on.choose={shelf.choose_paper(id, value)}
+        >
           view label(paper) { {paper.label} }
         </Choices>
-        <button class="primary" on.click={await download(sheet.number)}><Icon name={icons.download}/>"Download"</button>
+        <button class="primary" on.click={await download(sheet.number)}>
+          <Icon name={icons.download}/>"Download"
+        </button>
+        <Afterthoughts id={id} sheet={sheet}/>
       </div>
     </div>
   </dialog.Dialog>
+}
+
+view Afterthoughts(id: Str, sheet: Print) {
+  if sheet.has_room() {
+    <p class="hint">
+      "To layer patterns, go back and pour another, then choose Overprint. It goes on your newest print."
+    </p>
+  }
+  <div class="afterthoughts">
+    if sheet.layers.size > 1 {
+      <button class="ghost" on.click={shelf.lift_top_layer(id)}>
+        <Icon name={icons.layers}/>"Remove the top layer"
+      </button>
+    }
+    <button class="ghost" on.click={reuse_plate(sheet)}>
+      <Icon name={icons.rotate_ccw}/>"Use this plate again"
+    </button>
+    <button class="ghost" on.click={delete(id, sheet)}><Icon name={icons.trash_2}/>"Delete"</button>
+  </div>
+}
+
+fn reuse_plate(sheet: Print) {
+  bench.change_to(sheet.top_layer().plate)
+  tray.knock()
+  shelf.close()
+}
+
+action delete(id: Text, sheet: Print) {
+  overlap if running
+
+  shelf.delete(id)
+  if await toasts.show_with_button("Print {sheet.number} deleted", "Put it back") {
+    shelf.restore(id, sheet)
+  }
 }
 
 fn download(number: Int) {

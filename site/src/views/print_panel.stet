@@ -1,15 +1,23 @@
 // The buttons that take a print, and the shelf of those that have been kept.
 import icons { Icon }
+import ../rules/print
 import ../state/shelf
 import ./print_canvas { PrintCanvas }
 import ./print_dialog { PrintDialog }
 
 pub view PrintPanel() {
-  <section class="step" aria-labelledby="print-title">
+  <section class="step" tabindex="-1" aria-labelledby="print-title">
     <header><h2 id="print-title">"Take it home"</h2></header>
     <div class="pair">
       <button class="primary" disabled={not shelf.can_print} on.click={shelf.keep()}>
         <Icon name={icons.stamp}/>"Keep a print"
+      </button>
+      <button
+        data-tip="Add this sand to your newest print, which holds {print.max_layers} layers"
+        disabled={not shelf.can_overprint}
+        on.click={shelf.overprint_newest()}
+      >
+        <Icon name={icons.layers}/>"Overprint"
       </button>
     </div>
     if shelf.ids.is_empty() {

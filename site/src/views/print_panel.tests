@@ -1,5 +1,5 @@
 import test_tabs { BrowserTab, TestColor, css, wait }
-import ../visitor { arrive, tally, wait_for_patterns }
+import ../visitor { arrive, start_from, tally, wait_for_patterns }
 
 with test_tabs
 
@@ -54,4 +54,59 @@ test "there's no printing a bare plate, or one whose patterns aren't ready" {
   expect tab.is_enabled("Keep a print")
   tab.click("Tip it off")
   expect tab.is_disabled("Keep a print")
+}
+
+// This waits out a double click's half second, in which the page would drop the next press.
+fn press(tab: BrowserTab, button: Str) {
+  tab.click(button)
+  wait(500ms)
+}
+
+fn pour_afresh(tab: BrowserTab) {
+  tab.click("Tip it off")
+  tab.click("Sprinkle all over")
+}
+
+test "an overprint goes on the newest print, and can be taken off again" {
+  set_time_limit(120s)
+  tab = arrive()
+  expect tab.is_disabled("Overprint")
+  for _ in 0..2 {
+    pour_afresh(tab)
+    press(tab, "Keep a print")
+    tab.click("Close")
+  }
+
+  start_from(tab, "Drum")
+  tab.click("Pattern 1")
+  pour_afresh(tab)
+  press(tab, "Overprint")
+  expect tab.is_visible("Print 2")
+  expect layers(tab) == ["No. 12 · 518 Hz 16,000 grains", "No. 1 · 220 Hz 16,000 grains"]
+  press(tab, "Remove the top layer")
+  expect layers(tab).size == 1 and not tab.is_visible("Remove the top layer")
+  press(tab, "Use this plate again")
+  expect tab.attribute("Flower", "aria-pressed") == "true"
+}
+
+test "a deleted print can be put back, even after another has taken its number" {
+  set_time_limit(120s)
+  tab = arrive()
+  press(tab, "Keep a print")
+  press(tab, "Delete")
+  expect not tab.is_visible("Open print 1")
+  tab.press_in("Keep a print", "enter")
+  press(tab, "Close")
+  press(tab, "Put it back")
+  expect tab.is_visible("Open print 1") and tab.is_visible("Open print 2")
+}
+
+test "two tabs share the shelf, and a print that one deletes closes in the other" {
+  set_time_limit(120s)
+  (first, second) = (arrive(), arrive())
+  press(first, "Keep a print")
+  press(second, "Open print 1")
+  expect first.is_visible("Print 1")
+  press(second, "Delete")
+  expect not first.is_visible("Print 1")
 }

@@ -1,3 +1,4 @@
+import site
 import widgets/shortcuts { Command }
 import widgets/toasts
 import widgets/tooltips
@@ -8,6 +9,9 @@ import ./views/sand_panel { SandPanel }
 import ./views/shape_panel { ShapePanel }
 import ./views/stage { Stage }
 import ./views/toolbar { Toolbar }
+
+// The solver spends its time in long loops over floats, which run faster as Wasm.
+const config = site.Config { wasm: ["site/src/algebra/lanczos"] }
 
 type Shortcut = undo | redo
 

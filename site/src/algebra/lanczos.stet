@@ -16,7 +16,7 @@ const max_steps = 160
 const tolerance = 1e-5
 
 // The pairs come lowest first, and each vector has a length of 1.
-pub fn lowest(matrix: Skyline, count: Int) -> List<Eigenpair> {
+export fn lowest(matrix: Skyline, count: Int) -> List<Eigenpair> {
   require 0 <= count <= first_check / 4 and matrix.rows.size > max_steps + block_size
 
   factor = matrix.factor()

@@ -1,4 +1,5 @@
 // The plate that a visitor designs: its shape, its rim, its holes and its pins.
+import json { Json }
 import ./grid { Field, Node, Point }
 import ./outline { Outline, Shape }
 
@@ -28,6 +29,8 @@ pub data Plate {
   holes: List<Hole> = [],
   pins: List<Node> = [],
 } where holes.size <= max_holes and pins.size <= max_pins
+
+pub Plate is Json
 
 pub type Mark = hole(Hole) | pin(Node)
 

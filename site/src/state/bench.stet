@@ -1,10 +1,14 @@
 // The plate that's being worked on, and its earlier versions.
+import storage
 import extra/undo { History }
 import ../rules/outline { Dial }
 import ../rules/plate { Plate }
 import ../rules/presets { Preset }
 
-pub var plate = Preset.flower.plate()
+// Each tab has a plate of its own. A new visit begins with the one that was changed last.
+live remembered = storage.slot("plate", Preset.flower.plate())
+
+pub var plate = @remembered.value
 pub live surface = @plate.surface()
 
 var history = History<Plate>.new()
@@ -40,4 +44,10 @@ pub fn step_back() {
 pub fn step_forward() {
   end_turn()
   @history.redo(edit @plate)
+}
+
+task remember {
+  restart on @plate
+
+  if @plate != @remembered.value { @remembered.set(@plate) }
 }

@@ -69,3 +69,20 @@ test "a turn that's interrupted is a step of its own" {
   tab.press("ctrl+z")
   expect tab.value("Twist") == "67"
 }
+
+test "the plate outlasts a reload, and another tab's changes don't disturb it" {
+  set_time_limit(120s)
+  (tab, other) = (arrive(), arrive())
+  tab.type("Twist", "30")
+  wait_for_patterns()
+  expect other.value("Twist") == "0"
+  tab.reload()
+  expect tab.value("Twist") == "30"
+}
+
+test "a saved plate that makes no sense is passed over" {
+  tab = arrive()
+  tab.store(:local, "plate", `{"shape":{"sides":0}}`)
+  tab.reload()
+  expect tab.attribute("Flower", "aria-pressed") == "true"
+}

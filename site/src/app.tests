@@ -10,3 +10,13 @@ test "a dozen patterns are offered, and the caption names the one that's chosen"
   tab.click("Pattern 4")
   expect tab.texts(css(".caption")) == ["No. 4 · {frequencies[3]}"]
 }
+
+test "the sound is off until it's asked for" {
+  tab = open_tab("/")
+  expect tab.attribute("Sound", "aria-pressed") == "false"
+  tab.click("Sound")
+  wait(100ms)
+  expect tab.attribute("Sound", "aria-pressed") == "true"
+  tab.click("Sound")
+  expect tab.attribute("Sound", "aria-pressed") == "false"
+}

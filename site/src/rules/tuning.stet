@@ -87,6 +87,16 @@ pub fn Tuning.heights(self) -> Field {
   }
 }
 
+pub data Note { hertz: u16, share: Percent }
+
+pub fn Tuning.notes(self) -> List<Note> {
+  blend = @blend else return [Note { hertz: @hertz(@chosen), share: 100 }]
+  [
+    Note { hertz: @hertz(@chosen), share: 100 - blend.share },
+    Note { hertz: @hertz(blend.partner), share: blend.share },
+  ]
+}
+
 // As in "No. 4 · 470 Hz", or for a blend "Nos. 4 + 5 · 470 and 472 Hz".
 pub fn Tuning.caption(self) -> Text {
   own = @hertz(@chosen)

@@ -43,3 +43,10 @@ test "a blend outlasts a slight stretch, but not one that parts the frequencies"
   expect tuning.moved_to(rectangle(4)).caption() == "Nos. 2 − 3 · 323 and 327 Hz"
   expect tuning.moved_to(rectangle(20)).blend is none
 }
+
+test "a blend sounds both of its notes, each by its share" {
+  var tuning = Tuning(rectangle(4), 1)
+  expect tuning.notes() == [Note { hertz: 323, share: 100 }]
+  tuning.set_blend(Blend { partner: 2, share: 30 })
+  expect tuning.notes() == [Note { hertz: 323, share: 70 }, Note { hertz: 327, share: 30 }]
+}

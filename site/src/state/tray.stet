@@ -57,7 +57,8 @@ pub fn knock() {
   disturb()
 }
 
-fn disturb() { @seconds_left = ring_seconds }
+// Sets the plate ringing again.
+pub fn disturb() { @seconds_left = ring_seconds }
 
 fn drop(take grains: List<Grain>) {
   if not grains.is_empty() { @falls.push(Fall { grains }) }

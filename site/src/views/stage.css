@@ -1,3 +1,4 @@
+.heading { display: flex; align-items: center; gap: 0.4rem; padding-left: 2rem }
 .caption { font: italic 1.1rem var(--font-heading) }
 
 .stage {

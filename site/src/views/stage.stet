@@ -1,14 +1,21 @@
 // The full-size plate.
 import browser
+import icons { Icon }
 import ../paint/sand_picture
 import ../state/bench
+import ../state/hum
 import ../state/tray
 import ../state/tuner
 import ./hand_layer { HandLayer }
 import ./plate_canvas { PlateCanvas }
 
 pub view Stage() {
-  <p class="caption">{tuner.latest?.caption() else "Tuning the plate…"}</p>
+  <div class="heading">
+    <p class="caption">{tuner.latest?.caption() else "Tuning the plate…"}</p>
+    <button class="ghost icon small" aria-label="Sound" data-tip="Hear it ring" aria-pressed={hum.is_on} on.click={toggle_sound()}>
+      <Icon name={if hum.is_on { icons.volume_2 } else { icons.volume_x }}/>
+    </button>
+  </div>
   <div class="stage">
     <PlateCanvas
       id="plate"
@@ -20,6 +27,11 @@ pub view Stage() {
     <SandCanvas/>
     <HandLayer/>
   </div>
+}
+
+fn toggle_sound() {
+  hum.toggle()
+  if hum.is_on { tray.disturb() }
 }
 
 view SandCanvas() {

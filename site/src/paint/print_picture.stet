@@ -75,7 +75,7 @@ fn paint_plate(pen: CanvasRenderingContext2D, layer: Layer) {
 }
 
 fn paint_grains(pen: CanvasRenderingContext2D, grains: [Grain], paper: Paper, stride: Int) {
-  radius = 0.07 * F64(stride).sqrt()
+  radius = 0.085 * F64(stride).sqrt()
   for i in 0..grains.size by stride {
     grain = grains[i]
     if i == 0 or grain.pigment != grains[i - stride].pigment {

@@ -24,8 +24,7 @@ pub fn Preset.plate(self) -> Plate {
       pins: [pin(35, 60), pin(45, 60)],
     }
     :pinwheel => Plate {
-      shape: Shape { sides: 5, petals: 85, twist: 70 },
-      rim: :free,
+      shape: Shape { sides: 6, petals: 80, twist: 60 },
       holes: [hole(40.0, 40.0, :small)],
     }
     :shield => Plate {

@@ -4,7 +4,7 @@ import ./dice { Dice }
 import ./grid { Field, Point }
 
 // The most grains that the plate holds. More would bury the lines, and slow the page.
-pub const capacity = 48_000
+pub const capacity = 80_000
 
 pub const stream_radius = 5.0
 

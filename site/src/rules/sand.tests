@@ -18,7 +18,7 @@ test "sand that a full plate has no room for isn't poured" {
   var sand = Sand()
   sand.pour(List.filled(capacity - 1, grain(5.0)), left_of(40.0))
   sand.pour([grain(50.0), grain(6.0), grain(7.0)], left_of(40.0))
-  expect tally(sand) == (48_000, 1, 48_001)
+  expect tally(sand) == (80_000, 1, 80_001)
 }
 
 test "a sprinkling covers the plate evenly, and misses with none" {

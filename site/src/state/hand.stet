@@ -6,7 +6,7 @@ import ./bench
 import ./tray
 
 const pinch = 300
-const grains_per_second = 8000.0
+const grains_per_second = 5000.0
 
 pub type Tool = pour | punch | pin | remove
 

@@ -49,6 +49,8 @@ task sing {
   for i, voice in voices {
     note = @notes.get(i)
     voice.volume.gain.set_target_at_time(@level * F64(note?.share else 0) / 100.0, now, glide)
-    if note is some(sung) { voice.tone.frequency.set_target_at_time(F64(sung.hertz), now, glide) }
+    if note is some(sung) {
+      voice.tone.frequency.set_target_at_time(F64(sung.hertz), now, glide)
+    }
   }
 }

@@ -18,7 +18,7 @@ const fall_seconds = 0.5
 pub data Fall { grains: List<Grain>, progress: F64 = 0.0 }
 
 pub var pile = Sand()
-pub var pigment = Pigment.saffron
+pub var pigment = Pigment.sky
 pub var falls: List<Fall> = []
 
 // This counts up whenever the sand may look different.
@@ -64,7 +64,12 @@ fn drop(take grains: List<Grain>) {
   if not grains.is_empty() { @falls.push(Fall { grains }) }
 }
 
-task greet { sprinkle() }
+// The page opens with sand already falling into place.
+task greet {
+  for color in [Pigment.saffron, Pigment.coral] {
+    land(sand.sprinkling(bench.surface, handful, color, edit @rolls))
+  }
+}
 
 task follow_pattern {
   restart on tuner.heights, bench.plate

@@ -4,7 +4,8 @@ import ../rules/spectrum { Rank, Spectrum }
 import ../rules/tuning { Blend, Tuning }
 import ./bench
 
-const first_choice = 11
+// This is No. 11, which curves handsomely on the first plate, and has a twin to blend with.
+const first_choice = 10
 
 // The latest patterns to have been worked out. For a moment after a change, they're the old
 // plate's.

@@ -8,7 +8,7 @@ test "a click pours a pinch, and one beside the plate is all spilled" {
   tab.click("Tip it off")
   click_plate(tab, 25.0, 50.0)
   click_plate(tab, 4.0, 4.0)
-  expect tally(tab) == (300, 16_300, 16_600)
+  expect tally(tab) == (300, 32_300, 32_600)
 }
 
 test "sand flows for as long as the button is held" {
@@ -19,7 +19,7 @@ test "sand flows for as long as the button is held" {
   tab.point_at(css("#hand"), -10.0, 30.0)
   tab.pointer_up()
   poured = tally(tab).2
-  expect 23_500 < poured <= 24_300
+  expect 36_800 < poured <= 37_300
   wait(500ms)
   expect tally(tab).2 == poured
 }
@@ -32,7 +32,7 @@ test "a second finger doesn't end a pour, but an interruption does" {
   wait(300ms)
   tab.cancel_touch()
   poured = tally(tab).2
-  expect poured > 17_000
+  expect poured > 33_000
   wait(300ms)
   expect tally(tab).2 == poured
 }
@@ -40,9 +40,11 @@ test "a second finger doesn't end a pour, but an interruption does" {
 test "the keyboard aims and pours" {
   tab = arrive()
   tab.click("Tip it off")
+  tab.click("Pattern 2")
+  wait(1s)
   for _ in 0..3 { tab.press_in(css("#hand"), "shift+left") }
   for _ in 0..4 { tab.press("enter") }
   wait(1s)
-  expect tally(tab) == (1200, 16_000, 17_200)
+  expect tally(tab) == (1200, 32_000, 33_200)
   expect not sand_near(tab, 25.0, 40.0).is_empty() and sand_near(tab, 55.0, 40.0).is_empty()
 }

@@ -82,7 +82,7 @@ test "an overprint goes on the newest print, and can be taken off again" {
   pour_afresh(tab)
   press(tab, "Overprint")
   expect tab.is_visible("Print 2")
-  expect layers(tab) == ["No. 12 · 518 Hz 16,000 grains", "No. 1 · 220 Hz 16,000 grains"]
+  expect layers(tab) == ["No. 11 · 518 Hz 16,000 grains", "No. 1 · 220 Hz 16,000 grains"]
   press(tab, "Remove the top layer")
   expect layers(tab).size == 1 and not tab.is_visible("Remove the top layer")
   press(tab, "Use this plate again")

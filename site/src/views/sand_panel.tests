@@ -6,14 +6,14 @@ with test_tabs
 test "the tally follows each handful, and a full plate takes no more" {
   tab = arrive()
   tab.click("Tip it off")
-  expect tally(tab) == (0, 16_000, 16_000) and tab.is_disabled("Tip it off")
+  expect tally(tab) == (0, 32_000, 32_000) and tab.is_disabled("Tip it off")
   tab.click("Sprinkle all over")
-  expect tally(tab) == (16_000, 16_000, 32_000)
+  expect tally(tab) == (16_000, 32_000, 48_000)
   expect not tab.is_visible("the plate is full")
-  tab.click("Sprinkle all over")
-  tab.click("Sprinkle all over")
-  expect tally(tab) == (48_000, 16_000, 64_000)
+  for _ in 0..4 { tab.click("Sprinkle all over") }
+  expect tally(tab) == (80_000, 32_000, 112_000)
   expect tab.is_visible("the plate is full") and tab.is_disabled("Sprinkle all over")
+  expect tab.is_visible("The plate can't hold any more. Tip it off to start afresh.")
 }
 
 test "sand of the chosen color gathers on the chosen pattern's line, and the tally adds up" {
@@ -26,7 +26,7 @@ test "sand of the chosen color gathers on the chosen pattern's line, and the tal
   for _ in 0..9 {
     wait(1s)
     (lying, spilled, poured) = tally(tab)
-    expect lying + spilled == poured == 32_000 and spilled > 16_000
+    expect lying + spilled == poured == 48_000 and spilled > 32_000
   }
 
   on_line = sand_near(tab, 25.0, 40.0)

@@ -37,7 +37,7 @@ test "sand is spilled as soon as the plate shrinks from under it" {
 
   // A circle covers π/4 of its square, which is 12,566 of 16,000.
   (lying, spilled, poured) = tally(tab)
-  expect 12_350 < lying < 12_750 and lying + spilled == poured == 32_000
+  expect 12_350 < lying < 12_750 and lying + spilled == poured == 48_000
 }
 
 test "a dial follows the pointer round to its stop, and the whole turn is one step to undo" {

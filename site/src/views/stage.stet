@@ -12,7 +12,13 @@ import ./plate_canvas { PlateCanvas }
 pub view Stage() {
   <div class="heading">
     <p class="caption">{tuner.latest?.caption() else "Tuning the plate…"}</p>
-    <button class="ghost icon small" aria-label="Sound" data-tip="Hear it ring" aria-pressed={hum.is_on} on.click={toggle_sound()}>
+    <button
+      class="ghost icon small"
+      aria-label="Sound"
+      data-tip="Hear it ring"
+      aria-pressed={hum.is_on}
+      on.click={toggle_sound()}
+    >
       <Icon name={if hum.is_on { icons.volume_2 } else { icons.volume_x }}/>
     </button>
   </div>

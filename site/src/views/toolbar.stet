@@ -4,6 +4,7 @@ import ../rules/plate { HoleSize, Refusal }
 import ../rules/repeat { Repeat }
 import ../state/bench
 import ../state/hand { Tool }
+import ../state/tray
 import ./choices { Choices }
 
 pub view Toolbar() {
@@ -12,7 +13,13 @@ pub view Toolbar() {
       view label(tool) { <ToolLabel tool={tool}/> }
     </Choices>
     <p class="hint advice" class.refused={hand.refusal is not none} role="status">
-      if hand.refusal is some(refusal) { {excuse(refusal)} } else { {advice(hand.tool)} }
+      if hand.refusal is some(refusal) {
+        {excuse(refusal)}
+      } else if hand.tool == :pour and tray.is_full {
+        "The plate can't hold any more. Tip it off to start afresh."
+      } else {
+        {advice(hand.tool)}
+      }
     </p>
     <div class="options"><Options/></div>
   </div>

@@ -49,7 +49,7 @@ test "a mark that doesn't fit is shown in red, explained, and leaves nothing to 
   expect tab.is_visible("One didn't fit. Try farther from the edge.")
   click_plate(tab, 42.0, 40.0)
   expect tab.is_visible("One didn't fit. Try farther from the other holes and pins.")
-  expect tab.is_disabled("Undo") and tally(tab).2 == 16_000
+  expect tab.is_disabled("Undo") and tally(tab).2 == 32_000
   wait(4s)
   expect tab.has_text(css(".advice"), "punch a hole")
 }
@@ -69,5 +69,5 @@ test "choosing a color goes back to pouring" {
   tab.click("Pin")
   tab.click("Jade")
   click_plate(tab, 25.0, 40.0)
-  expect tally(tab).2 == 16_300 and not has_pin_at(tab, 25.0, 40.0)
+  expect tally(tab).2 == 32_300 and not has_pin_at(tab, 25.0, 40.0)
 }

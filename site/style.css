@@ -11,7 +11,7 @@
   --panel: #191715;
 }
 
-body { background: var(--table) }
+body, main { background: var(--table) }
 
 h1, h2, p { margin: 0 }
 h1, h2 { font-family: var(--font-heading); font-weight: 500 }

@@ -1,13 +1,14 @@
+/* On a wide screen, the plate stays put between two columns that scroll. */
 .studio {
   display: grid;
-  grid-template: "title stage right" auto "left stage right" 1fr / 18.5rem minmax(0, 1fr) 22rem;
-  min-height: 100dvh;
+  grid-template: "title stage right" auto "left stage right" minmax(0, 1fr) / 18.5rem minmax(0, 1fr) clamp(22rem, 24vw, 27rem);
+  height: 100dvh;
 }
 
 .title, .left, .right {
   display: flex;
   flex-direction: column;
-  gap: 1.1rem;
+  gap: 1rem;
   padding: 1.25rem;
   background: var(--panel);
 }
@@ -16,14 +17,30 @@
 .title p { color: var(--muted-foreground) }
 .left { grid-area: left }
 .right { grid-area: right }
+.left, .right { overflow-y: auto; scrollbar-width: thin }
+.history { margin-top: auto }
 
 .middle {
+  --stage-size: max(100dvh - 11.5rem, 12rem);
   grid-area: stage;
   display: flex;
   flex-direction: column;
-  align-items: center;
   justify-content: center;
   gap: 0.5rem;
-  padding: 0.75rem;
+  padding: 0.5rem;
   background: radial-gradient(closest-side, #1d1a17, var(--table));
+}
+
+@media (max-width: 68rem) {
+  .studio { grid-template: "stage title" "stage left" "stage right" 1fr / minmax(0, 1fr) 21rem; height: auto }
+  .left, .right { overflow: visible }
+  .middle { position: sticky; top: 0; align-self: start; min-height: 100dvh }
+}
+
+/* On a phone, the plate stays in sight at the top while the controls pass under it. */
+@media (max-width: 42rem) {
+  .studio { display: flex; flex-direction: column }
+  .title { padding-bottom: 1rem }
+  .middle { --stage-size: 42dvh; display: contents }
+  .left, .right { order: 1 }
 }

@@ -37,7 +37,13 @@ view Page() {
         <h1>"Sand on a Trembling Plate"</h1>
         <p>"Sand dances off the parts that shake, and gathers along the lines that stay still."</p>
       </header>
-      <div class="left"><ShapePanel/></div>
+      <div class="left">
+        <ShapePanel/>
+        <p class="hint history">
+          "Ernst Chladni made figures like these in 1787, with a violin bow and a brass plate. "
+          "This one is worked out as a stretched skin, whose warm parts rise as its cool parts fall."
+        </p>
+      </div>
       <div class="middle"><Stage/><Toolbar/></div>
       <div class="right"><PatternPanel/><SandPanel/><PrintPanel/></div>
     </div>

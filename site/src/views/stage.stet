@@ -10,29 +10,31 @@ import ./hand_layer { HandLayer }
 import ./plate_canvas { PlateCanvas }
 
 pub view Stage() {
-  <div class="heading">
-    <p class="caption">{tuner.latest?.caption() else "Tuning the plate…"}</p>
-    <button
-      class="ghost icon small"
-      aria-label="Sound"
-      data-tip="Hear it ring"
-      aria-pressed={hum.is_on}
-      on.click={toggle_sound()}
-    >
-      <Icon name={if hum.is_on { icons.volume_2 } else { icons.volume_x }}/>
-    </button>
-  </div>
-  <div class="stage">
-    <PlateCanvas
-      id="plate"
-      plate={bench.plate}
-      heights={tuner.heights}
-      look={:full_size}
-      size={1200}
-    />
-    <SandCanvas/>
-    <HandLayer/>
-  </div>
+  <section class="scene" aria-label="The plate">
+    <div class="heading">
+      <p class="caption">{tuner.latest?.caption() else "Tuning the plate…"}</p>
+      <button
+        class="ghost icon small"
+        aria-label="Sound"
+        data-tip="Hear it ring"
+        aria-pressed={hum.is_on}
+        on.click={toggle_sound()}
+      >
+        <Icon name={if hum.is_on { icons.volume_2 } else { icons.volume_x }}/>
+      </button>
+    </div>
+    <div class="stage">
+      <PlateCanvas
+        id="plate"
+        plate={bench.plate}
+        heights={tuner.heights}
+        look={:full_size}
+        size={1200}
+      />
+      <SandCanvas/>
+      <HandLayer/>
+    </div>
+  </section>
 }
 
 fn toggle_sound() {

@@ -1,4 +1,4 @@
-.toolbar { display: grid; gap: 0.4rem; justify-items: center; text-align: center }
+.toolbar { display: grid; gap: 0.4rem; padding: 0 0.5rem 0.25rem; justify-items: center; text-align: center }
 .refused { color: #ff9d84 }
 
 /* The row keeps its height when it's empty, so that the plate doesn't move as tools change. */

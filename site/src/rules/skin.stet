@@ -103,9 +103,18 @@ type Edges { free: Field, clamped: Field }
 fn Edges.of(plate: Plate) -> Edges {
   outline = plate.shape.outline()
   match plate.rim {
-    :free => Edges { free: plate.surface(), clamped: Field.from(_ => grid.width) }
+    :free => Edges { free: free_surface(plate), clamped: Field.from(_ => grid.width) }
     :clamped => Edges { free: plate.hole_clearance(), clamped: Field.from(at => outline.depth(at)) }
   }
+}
+
+// A pin that's just off the plate may share a cell with the rim. That cell is left bare, or the pin
+// would hold the whole plate by it.
+fn free_surface(plate: Plate) -> Field {
+  surface = plate.surface()
+  standing = plate.standing_pins()
+  stranded = plate.pins.filter(pin => not standing.has(pin))
+  Field.from(at => if stranded.has(Node.nearest(at)) { -grid.width } else { surface.at(at) })
 }
 
 // A node that all but touches the clamp counts as held, since its spring would be too stiff.

@@ -1,7 +1,9 @@
 import math { pi }
+import ../algebra/skyline { Skyline }
 import ./grid { Node, Point }
 import ./outline { Shape }
-import ./plate { Hole, Rim }
+import ./plate { Hole, HoleSize, Rim }
+import ./repeat { Repeat }
 
 const square = Shape { corners: 100 }
 
@@ -84,4 +86,60 @@ test "the dials' most extreme shapes are solved as exactly as the circle" {
   for pair in pairs {
     for i, x in factor.solve(pair.vector) { expect (x * pair.value).is_near(pair.vector[i], 1e-5) }
   }
+}
+
+test "a pin that's just off the plate doesn't hold it by a cell that the rim crosses" {
+  plate = Plate { rim: :free, pins: [Node { column: 71, row: 62 }] }
+  expect plate.standing_pins().is_empty()
+  expect_wave_numbers(plate, [1.841, 1.841])
+}
+
+// By Sylvester's law, that's how many pivots are negative once the limit is taken off the diagonal.
+fn count_eigenvalues_below(matrix: Skyline, limit: F64) -> Int {
+  var rows = matrix.rows, pivots = List<F64>()
+  for i in 0..rows.size {
+    start = i + 1 - rows[i].size
+    for j in start..=i {
+      other_start = j + 1 - rows[j].size
+      for k in max(start, other_start)..j {
+        rows[i][j - start] -= rows[i][k - start] * rows[j][k - other_start] / pivots[k]
+      }
+    }
+
+    pivots.push(rows[i][i - start] - limit)
+  }
+
+  pivots.count(pivot => pivot < 0.0)
+}
+
+fn expect_none_missed(plate: Plate) {
+  matrix = Skin.of(plate).matrix(lift)
+  pairs = lanczos.lowest(matrix, pattern_count + 1)
+  highest = pairs[pattern_count].value
+  expect count_eigenvalues_below(matrix, highest * 0.99999) <= pattern_count
+  expect count_eigenvalues_below(matrix, highest * 1.00001) > pattern_count
+  expect hertz(pairs[1].value) > 20
+}
+
+test "no pattern is missed, whatever the plate" (
+  shape: Shape,
+  rim: Rim,
+  marks: List<(Node, HoleSize?)>,
+) {
+  set_time_limit(120s)
+  var plate = Plate { shape, rim }
+  for (node, punch) in marks {
+    _ = plate.add(
+      if punch is some(size) { :hole(Hole { center: node.point(), size }) } else { :pin(node) }
+    )
+  }
+
+  expect_none_missed(plate)
+}
+
+test "no pattern is missed when eight petals all but ring on their own" {
+  var plate = Plate { shape: Shape { sides: 8, petals: 100 }, rim: :free }
+  first = Hole { center: grid.center + Point { x: 0.0, y: 22.0 }.turned(pi / 8.0), size: :medium }
+  for mark in Repeat.all_round.copies(:hole(first), 8) { expect plate.add(mark) is none }
+  expect_none_missed(plate)
 }

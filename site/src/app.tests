@@ -1,15 +1,15 @@
 import test_tabs { css, open_tab, wait }
-import ./visitor { arrive }
+import ./visitor { arrive, caption, color, frequencies, start_from, tally }
 
 with test_tabs
 
 test "a dozen patterns are offered, and the caption names the one that's chosen" {
   tab = open_tab("/")
   wait(50ms)
-  frequencies = tab.texts(css(".hertz"))
-  expect frequencies.size == 12
+  listed = frequencies(tab)
+  expect listed.size == 12 and listed == listed.sorted()
   tab.click("Pattern 4")
-  expect tab.texts(css(".caption")) == ["No. 4 · {frequencies[3]}"]
+  expect caption(tab) == "No. 4 · {listed[3]} Hz"
 }
 
 test "the sound is off until it's asked for" {
@@ -33,4 +33,26 @@ test "the page fits a phone and a tablet, and the plate stays in sight" {
     expect 0.0 <= stage.y and stage.y + stage.height <= F64(height)
     expect not tab.overflows_horizontally(css("html"))
   }
+}
+
+fn has_line(tab: test_tabs.BrowserTab, number: Int, x: F64, y: F64) -> Bool {
+  color(tab, ".patterns li:nth-child({number}) canvas", x, y).g > 150
+}
+
+test "a drum's thumbnails show its two diameters and its ring" {
+  tab = arrive()
+  start_from(tab, "Drum")
+  expect has_line(tab, 2, 40.0, 20.0) and not has_line(tab, 2, 20.0, 40.0)
+  expect has_line(tab, 3, 20.0, 40.0) and not has_line(tab, 3, 40.0, 20.0)
+
+  // The ring's radius is 2.405 / 5.520 of the drum's 37.
+  expect has_line(tab, 6, 56.1, 40.0) and not has_line(tab, 6, 60.0, 40.0)
+}
+
+test "whatever is pressed, the page keeps going and the grains add up" {
+  set_time_limit(180s)
+  tab = arrive()
+  tab.run_random_steps(60)
+  (lying, spilled, poured) = tally(tab)
+  expect lying + spilled == poured
 }

@@ -29,7 +29,7 @@ var seconds_left = 0.0
 var rattle_left = 0.0
 
 pub live strength = min(@seconds_left / fade_seconds, 1.0)
-pub live is_trembling = @seconds_left > 0.0
+live is_moving = @seconds_left > 0.0 or not @falls.is_empty()
 pub live is_full = @pile.grains.size == sand.capacity
 
 pub fn choose_pigment(choice: Pigment) { @pigment = choice }
@@ -79,7 +79,7 @@ task follow_pattern {
 }
 
 task tremble {
-  run while @is_trembling
+  run while @is_moving
 
   var last_frame = await Window.next_frame()
   loop {

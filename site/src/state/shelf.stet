@@ -44,7 +44,7 @@ pub fn keep() {
 pub fn overprint_newest() {
   layer = impression() else return
   id = @ids.first() else return
-  @saved.change(id, sheet => sheet.overprint(layer))
+  add_layer(id, layer)
   open(id)
 }
 
@@ -52,6 +52,7 @@ pub fn open(id: Str) { @open_id = id }
 pub fn close() { @open_id = none }
 
 pub fn choose_paper(id: Str, paper: Paper) { @saved.change(id, sheet => sheet.paper = paper) }
+pub fn add_layer(id: Str, layer: Layer) { @saved.change(id, sheet => sheet.overprint(layer)) }
 pub fn lift_top_layer(id: Str) { @saved.change(id, sheet => sheet.lift_top_layer()) }
 
 pub fn delete(id: Str) {

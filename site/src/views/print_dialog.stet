@@ -3,7 +3,7 @@ import browser
 import icons { Icon }
 import widgets/dialog
 import widgets/toasts
-import ../rules/print { Paper, Print }
+import ../rules/print { Layer, Paper, Print }
 import ../state/bench
 import ../state/shelf
 import ../state/tray
@@ -54,7 +54,7 @@ view Afterthoughts(id: Str, sheet: Print) {
   }
   <div class="afterthoughts">
     if sheet.layers.size > 1 {
-      <button class="ghost" on.click={shelf.lift_top_layer(id)}>
+      <button class="ghost" on.click={lift(id, sheet.top_layer())}>
         <Icon name={icons.layers}/>"Remove the top layer"
       </button>
     }
@@ -69,6 +69,13 @@ fn reuse_plate(sheet: Print) {
   bench.change_to(sheet.top_layer().plate)
   tray.knock()
   shelf.close()
+}
+
+action lift(id: Text, layer: Layer) {
+  overlap if running
+
+  shelf.lift_top_layer(id)
+  if await toasts.show_with_button("Layer removed", "Put it back") { shelf.add_layer(id, layer) }
 }
 
 action delete(id: Text, sheet: Print) {

@@ -85,6 +85,10 @@ test "an overprint goes on the newest print, and can be taken off again" {
   expect layers(tab) == ["No. 11 · 518 Hz 16,000 grains", "No. 1 · 220 Hz 16,000 grains"]
   press(tab, "Remove the top layer")
   expect layers(tab).size == 1 and not tab.is_visible("Remove the top layer")
+  press(tab, "Put it back")
+  expect layers(tab).size == 2
+  press(tab, "Close")
+  press(tab, "Open print 1")
   press(tab, "Use this plate again")
   expect tab.attribute("Flower", "aria-pressed") == "true"
 }

@@ -64,6 +64,8 @@ pub fn Sand.pour(edit self, grains: [Grain], surface: Field) -> ignorable List<G
 
   var missed = List<Grain>()
   for grain in grains {
+    invariant @grains.size + @spilled + missed.size == @poured
+
     if @grains.size == capacity { break }
     @poured += 1
     if grain.is_on(surface) { @grains.push(grain) } else { missed.push(grain) }
@@ -87,7 +89,9 @@ pub fn Sand.spill(edit self, surface: Field) -> List<Grain> {
   claim @poured == old @poured and @spilled == old @spilled + result.size
 
   var kept = List<Grain>(), fallen = List<Grain>()
-  for grain in @grains {
+  for i, grain in @grains {
+    invariant kept.size + fallen.size == i
+
     if grain.is_on(surface) { kept.push(grain) } else { fallen.push(grain) }
   }
 

@@ -1,3 +1,6 @@
+import ./presets { Preset }
+import ./spectrum { Spectrum }
+
 fn disc() -> Field { Field.from(point => 37.0 - point.distance_to(grid.center)) }
 
 // This is still only along the line where x is 40.
@@ -52,4 +55,18 @@ test "a knock spreads a heap out, and none of it leaves the plate" {
   for _ in 0..30 { rattle(edit pile, 0.016, surface, edit dice) }
   expect pile.grains.count(it => it.at().distance_to(heap) > 8.0) > 500
   expect pile.spill(surface).is_empty()
+}
+
+test "a grain on a pin stays there in every pattern, while one elsewhere is moved" {
+  plate = Preset.shield.plate()
+  surface = plate.surface()
+  on_pins = plate.pins.map(pin => Grain(pin.point(), :sky, 0))
+  loose = Grain(Point { x: 47.0, y: 29.0 }, :sky, 0)
+  for pattern in Spectrum.of(plate).patterns {
+    var pile = Sand(), dice = Dice(7)
+    pile.pour(on_pins + [loose], surface)
+    tremor = Tremor { heights: pattern.heights, strength: 1.0, seconds: 0.05 }
+    _ = shake(edit pile, tremor, surface, edit dice)
+    expect pile.grains[..3] == on_pins and pile.grains[3] != loose
+  }
 }

@@ -48,3 +48,17 @@ test "the keyboard aims and pours" {
   expect tally(tab) == (1200, 32_000, 33_200)
   expect not sand_near(tab, 25.0, 40.0).is_empty() and sand_near(tab, 55.0, 40.0).is_empty()
 }
+
+test "the stream follows a drag" {
+  set_time_limit(120s)
+  tab = arrive()
+  tab.click("Tip it off")
+  tab.click("Pattern 2")
+  wait(1s)
+  tab.point_at(css("#hand"), 50.0, 38.0)
+  tab.pointer_down()
+  tab.point_at(css("#hand"), 65.0, 38.0)
+  wait(1s)
+  tab.pointer_up()
+  expect sand_near(tab, 65.0, 40.0).size >= 8 and sand_near(tab, 35.0, 40.0).is_empty()
+}

@@ -114,3 +114,17 @@ test "two tabs share the shelf, and a print that one deletes closes in the other
   press(second, "Delete")
   expect not first.is_visible("Print 1")
 }
+
+test "an overprint shows both patterns' lines" {
+  set_time_limit(120s)
+  tab = arrive()
+  tab.click("Pattern 2")
+  wait(6s)
+  press(tab, "Keep a print")
+  press(tab, "Close")
+  tab.click("Pattern 3")
+  wait(6s)
+  press(tab, "Overprint")
+  expect has_saffron_near(tab, 25.0, 40.0) and has_saffron_near(tab, 40.0, 25.0)
+  expect not has_saffron_near(tab, 25.0, 25.0)
+}

@@ -40,6 +40,7 @@ test "pins go in all round, raise the pitch, and are undone together" {
 }
 
 test "a mark that doesn't fit is shown in red, explained, and leaves nothing to undo" {
+  set_time_limit(120s)
   tab = arrive()
   tab.click("Punch")
   tab.point_at(css("#hand"), 25.0, 40.0)

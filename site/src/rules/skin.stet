@@ -108,13 +108,17 @@ fn Edges.of(plate: Plate) -> Edges {
   }
 }
 
-// A pin that's just off the plate may share a cell with the rim. That cell is left bare, or the pin
-// would hold the whole plate by it.
+// A pin that stands on the rim may have little or no skin in the four cells around it, so those are
+// filled in for it to hold. One that's just off the plate may share a cell with the rim. That cell
+// is left bare, or the pin would hold the whole plate by it.
 fn free_surface(plate: Plate) -> Field {
   surface = plate.surface()
   standing = plate.standing_pins()
-  stranded = plate.pins.filter(pin => not standing.has(pin))
-  Field.from(at => if stranded.has(Node.nearest(at)) { -grid.width } else { surface.at(at) })
+  Field.from(at => {
+    node = Node.nearest(at)
+    if not plate.pins.has(node) { return surface.at(at) }
+    if standing.has(node) { grid.width } else { -grid.width }
+  })
 }
 
 // A node that all but touches the clamp counts as held, since its spring would be too stiff.

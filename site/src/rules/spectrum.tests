@@ -56,6 +56,17 @@ test "a pin at the center raises only the patterns that would have moved it" {
   expect 0.0 < beside < 0.5
 }
 
+// One held node of a square grid acts as a clamped disc whose radius is 0.1985 of a cell. With
+// a = 0.1985 / 37, the wave numbers that it changes are the roots of J₀(ka) Yₙ(k) = Y₀(ka) Jₙ(k),
+// where n is 0 for a clamped rim and 1 for a free one.
+test "a pin at the center sounds as the textbook's ring does, with either rim" {
+  pins: List<Node> = [Node { column: 40, row: 40 }]
+  expect_wave_numbers(Plate { pins }, [2.748, 3.832, 3.832, 5.136, 5.136, 5.933])
+  expect_wave_numbers(Plate { rim: :free, pins }, [
+    0.665, 1.841, 1.841, 3.054, 3.054, 4.201, 4.201, 4.223,
+  ])
+}
+
 test "a pin that's off the plate doesn't hold it" {
   expect_wave_numbers(Plate { rim: :free, pins: [Node { column: 2, row: 2 }] }, [1.841, 1.841])
 }

@@ -1,4 +1,5 @@
 // A plate's first dozen ways of vibrating.
+import ../algebra/jacobi { Eigenpair }
 import ../algebra/lanczos
 import ./grid { Field }
 import ./outline
@@ -34,16 +35,27 @@ pub fn Spectrum.of(plate: Plate) -> Spectrum {
 
   skin = Skin.of(plate)
   pairs = lanczos.lowest(skin.matrix(lift), pattern_count + 1)
+  Spectrum { plate, patterns: list_patterns(skin, pairs) }
+}
 
-  // A skin that nothing holds can also float away as a whole, which is no vibration.
+// A skin that nothing holds can also float away as a whole, which is no vibration. So the solver is
+// asked for one pair to spare.
+fn list_patterns(skin: Skin, pairs: [Eigenpair]) -> List<Pattern> {
+  require pairs.size == pattern_count + 1
+
+  // Each frequency stays with its own figure, and none is listed twice. The pair that's left out is
+  // the first if that's silent, and otherwise the last.
+  spec vibrations = if hertz(pairs[0].value) == 0 { pairs[1..] } else { pairs[..pattern_count] }
+  claim is_permutation(result, vibrations.map(pair => Pattern.of(skin, pair)))
+
   skipped = if hertz(pairs[0].value) == 0 { 1 } else { 0 }
-  var patterns = List.filled_by(pattern_count, rank => Pattern {
-    hertz: hertz(pairs[skipped + rank].value),
-    heights: skin.heights(pairs[skipped + rank].vector),
-  })
-
+  var patterns = pairs[skipped..skipped + pattern_count].map(pair => Pattern.of(skin, pair))
   patterns.sort_by(pattern => pattern.hertz)
-  Spectrum { plate, patterns }
+  patterns
+}
+
+fn Pattern.of(skin: Skin, pair: Eigenpair) -> Pattern {
+  Pattern { hertz: hertz(pair.value), heights: skin.heights(pair.vector) }
 }
 
 fn hertz(eigenvalue: F64) -> u16 {

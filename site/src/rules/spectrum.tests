@@ -1,5 +1,5 @@
 import math { pi }
-import ../algebra/skyline { Skyline }
+import ../algebra/sylvester { count_eigenvalues_below }
 import ./grid { Node, Point }
 import ./outline { Shape }
 import ./plate { Hole, HoleSize, Rim }
@@ -103,24 +103,6 @@ test "a pin that's just off the plate doesn't hold it by a cell that the rim cro
   plate = Plate { rim: :free, pins: [Node { column: 71, row: 62 }] }
   expect plate.standing_pins().is_empty()
   expect_wave_numbers(plate, [1.841, 1.841])
-}
-
-// By Sylvester's law, that's how many pivots are negative once the limit is taken off the diagonal.
-fn count_eigenvalues_below(matrix: Skyline, limit: F64) -> Int {
-  var rows = matrix.rows, pivots = List<F64>()
-  for i in 0..rows.size {
-    start = i + 1 - rows[i].size
-    for j in start..=i {
-      other_start = j + 1 - rows[j].size
-      for k in max(start, other_start)..j {
-        rows[i][j - start] -= rows[i][k - start] * rows[j][k - other_start] / pivots[k]
-      }
-    }
-
-    pivots.push(rows[i][i - start] - limit)
-  }
-
-  pivots.count(pivot => pivot < 0.0)
 }
 
 fn expect_none_missed(plate: Plate) {

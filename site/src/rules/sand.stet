@@ -35,6 +35,13 @@ pub fn Grain.at(self) -> Point {
 
 pub fn Grain.moved_to(self, point: Point) -> Grain { Grain(point, @pigment, @weight) }
 
+// The same grains in the same order, wherever they lie.
+pub spec fn are_same_grains(now: [Grain], before: [Grain]) -> Bool {
+  now.size == before.size and every i, grain in now {
+    grain.pigment == before[i].pigment and grain.weight == before[i].weight
+  }
+}
+
 // A place beyond the grid becomes one on its border, which no plate reaches.
 fn to_steps(cells: F64) -> u16 {
   u16((cells.clamp(0.0, grid.width) * steps_per_cell + 0.5).to_int_clamped(0, 65_535))
@@ -62,6 +69,11 @@ pub fn Sand.pour(edit self, grains: [Grain], surface: Field) -> ignorable List<G
   claim @spilled == old @spilled + result.size
   claim every grain in result { not grain.is_on(surface) }
 
+  // Those that land go after the grains that were there, in the order that they came.
+  claim @grains
+    == old @grains + grains[..@poured - old @poured].filter(grain => grain.is_on(surface))
+  claim result == grains[..@poured - old @poured].filter(grain => not grain.is_on(surface))
+
   var missed = List<Grain>()
   for grain in grains {
     invariant @grains.size + @spilled + missed.size == @poured
@@ -75,11 +87,16 @@ pub fn Sand.pour(edit self, grains: [Grain], surface: Field) -> ignorable List<G
   missed
 }
 
-// `destination` is also told how many of the grains on the plate were poured before this one.
-pub fn Sand.move_each(edit self, destination: fn(Int, Grain) -> Point) {
+// `destination` is also told how many of the grains on the plate were poured before this one. It
+// returns none for a grain that stays put.
+pub fn Sand.move_each(edit self, destination: fn(Int, Grain) -> Point?) {
   claim @poured == old @poured and @spilled == old @spilled
+  claim are_same_grains(@grains, old @grains)
 
-  @grains = List.filled_by(@grains.size, i => @grains[i].moved_to(destination(i, @grains[i])))
+  @grains = List.filled_by(@grains.size, i => {
+    grain = @grains[i]
+    if destination(i, grain) is some(to) { grain.moved_to(to) } else { grain }
+  })
 }
 
 // Spills each grain that has no plate under it, and returns those.
@@ -87,6 +104,8 @@ pub fn Sand.spill(edit self, surface: Field) -> List<Grain> {
   claim every grain in @grains { grain.is_on(surface) }
   claim every grain in result { not grain.is_on(surface) }
   claim @poured == old @poured and @spilled == old @spilled + result.size
+  claim @grains == (old @grains).filter(grain => grain.is_on(surface))
+  claim result == (old @grains).filter(grain => not grain.is_on(surface))
 
   var kept = List<Grain>(), fallen = List<Grain>()
   for i, grain in @grains {
@@ -103,6 +122,7 @@ pub fn Sand.spill(edit self, surface: Field) -> List<Grain> {
 // Spills every grain, and returns them.
 pub fn Sand.tip_off(edit self) -> List<Grain> {
   claim @grains.is_empty() and @poured == old @poured
+  claim result == old @grains
 
   @spilled += @grains.size
   replace(edit @grains, [])

@@ -2,7 +2,7 @@
 // grain hops, and its hops lean toward stiller ground.
 import ./dice { Dice }
 import ./grid { Field, Point }
-import ./sand { Grain, Sand }
+import ./sand { Grain, Sand, are_same_grains }
 
 // How far a grain leans and scatters in a second, where the plate swings the most.
 const lean = 16.0
@@ -20,6 +20,13 @@ pub fn shake(edit sand: Sand, tremor: Tremor, surface: Field, edit dice: Dice) -
   claim sand.poured == old sand.poured and sand.spilled == old sand.spilled + result.size
   claim every grain in sand.grains { grain.is_on(surface) }
 
+  // Each grain keeps its color and its turn, and falls only if it came down off the plate.
+  claim any landed: List<Grain> {
+    are_same_grains(landed, old sand.grains)
+      and sand.grains == landed.filter(grain => grain.is_on(surface))
+      and result == landed.filter(grain => not grain.is_on(surface))
+  }
+
   sand.move_each((earlier, grain) => tremor.hop(grain.at(), berth(grain, earlier), edit dice))
   sand.spill(surface)
 }
@@ -32,13 +39,14 @@ fn berth(grain: Grain, earlier: Int) -> F64 {
   F64(earlier) / grains_per_cell + 0.1 * weight / (263.0 - weight)
 }
 
-fn Tremor.hop(self, from: Point, near_enough: F64, edit dice: Dice) -> Point {
+// Where the grain lands, or none if it's at rest.
+fn Tremor.hop(self, from: Point, near_enough: F64, edit dice: Dice) -> Point? {
   ground = @heights.sample(from)
   steepness = ground.slope.length() + 0.002
   swing = ground.value.abs()
 
   // The swing over the steepness is about the distance to the nearest still line.
-  if swing <= near_enough * steepness { return from }
+  if swing <= near_enough * steepness { return none }
   vigor = @strength * swing.sqrt()
   pull = lean * vigor * @seconds * ground.value.sign() / steepness
   from - ground.slope * pull + random_step(scatter * vigor, @seconds, edit dice)
@@ -47,9 +55,15 @@ fn Tremor.hop(self, from: Point, near_enough: F64, edit dice: Dice) -> Point {
 // A moment of the rattle after a knock, which spreads the sand out again and spills none of it.
 // Without it, a new pattern's lines would be bare wherever the old one had left no sand.
 pub fn rattle(edit sand: Sand, seconds: F64, surface: Field, edit dice: Dice) {
+  claim sand.poured == old sand.poured and sand.spilled == old sand.spilled
+  claim are_same_grains(sand.grains, old sand.grains)
+  claim every i, grain in old sand.grains {
+    if grain.is_on(surface) { sand.grains[i].is_on(surface) }
+  }
+
   sand.move_each((_, grain) => {
     to = grain.at() + random_step(knock_scatter, seconds, edit dice)
-    if grain.moved_to(to).is_on(surface) { to } else { grain.at() }
+    if grain.moved_to(to).is_on(surface) { to } else { none }
   })
 }
 

@@ -70,3 +70,18 @@ test "a grain on a pin stays there in every pattern, while one elsewhere is move
     expect pile.grains[..3] == on_pins and pile.grains[3] != loose
   }
 }
+
+test "a knock beside a hole and a free rim drops no grain, and mixes up no colors" {
+  surface = Preset.fiddle.plate().surface()
+  var pile = Sand(), dice = Dice(7)
+  for pigment in sand.Pigment.all {
+    pile.pour(sand.sprinkling(surface, 200, pigment, edit dice), surface)
+  }
+
+  before = copy pile.grains
+  for _ in 0..10 { rattle(edit pile, 0.05, surface, edit dice) }
+  expect pile.spill(surface).is_empty()
+  for i, grain in pile.grains {
+    expect grain != before[i] and grain.moved_to(before[i].at()) == before[i]
+  }
+}

@@ -2,7 +2,10 @@ import site
 import widgets/shortcuts { Command }
 import widgets/toasts
 import widgets/tooltips
+import ./rules/sand { Sand }
+import ./rules/shaking
 import ./state/bench
+import ./state/tray
 import ./views/pattern_panel { PatternPanel }
 import ./views/print_panel { PrintPanel }
 import ./views/sand_panel { SandPanel }
@@ -12,6 +15,10 @@ import ./views/toolbar { Toolbar }
 
 // The solver spends its time in long loops over floats, which run faster as Wasm.
 const config = site.Config { wasm: ["site/src/algebra/lanczos"] }
+
+// Nothing but a shake or a knock moves the sand, so what's proved of those holds for the whole
+// page.
+claim never uses Sand.move_each except [tray.shake_by, shaking.rattle]
 
 type Shortcut = undo | redo
 

@@ -75,3 +75,34 @@ pub fn Field.sample(self, point: Point) -> Sample {
 
 pub fn Field.at(self, point: Point) -> F64 { @sample(point).value }
 pub fn Field.at_node(self, node: Node) -> F64 { @values[node.index()] }
+
+// Interpolation gives no swing at a node that has none. For all that a proof knows, the next node's
+// swing is infinite, so it has to allow for an answer that isn't a number.
+pub proof fn still_when_sampled(field: Field, node: Node) {
+  require field.at_node(node) == 0.0
+  claim is_nothing(field.at(node.point()))
+
+  line_is_exact(node.column)
+  line_is_exact(node.row)
+  (column, row) = (min(node.column, cells - 1), min(node.row, cells - 1))
+  (across, down) = (F64(node.column) - F64(column), F64(node.row) - F64(row))
+  (above, below) = (row * side + column, (row + 1) * side + column)
+  top = between(field.values[above], field.values[above + 1], across)
+  bottom = between(field.values[below], field.values[below + 1], across)
+  nothing_at_an_end(field.values[above], field.values[above + 1], across)
+  nothing_at_an_end(field.values[below], field.values[below + 1], across)
+  nothing_at_an_end(top, bottom, down)
+}
+
+pub spec fn is_nothing(swing: F64) -> Bool { swing == 0.0 or swing.is_nan() }
+spec fn between(from: F64, to: F64, share: F64) -> F64 { from + (to - from) * share }
+
+proof fn line_is_exact(line: Line) {
+  claim F64(line).to_int_clamped(0, cells - 1) == min(line, cells - 1)
+  claim F64(line) - F64(min(line, cells - 1)) == if line == cells { 1.0 } else { 0.0 }
+}
+
+proof fn nothing_at_an_end(from: F64, to: F64, share: F64) {
+  claim if share == 0.0 and is_nothing(from) { is_nothing(between(from, to, share)) }
+  claim if share == 1.0 and is_nothing(to) { is_nothing(between(from, to, share)) }
+}

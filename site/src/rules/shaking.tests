@@ -62,10 +62,12 @@ test "a grain on a pin stays there in every pattern, while one elsewhere is move
   surface = plate.surface()
   on_pins = plate.pins.map(pin => Grain(pin.point(), :sky, 0))
   loose = Grain(Point { x: 47.0, y: 29.0 }, :sky, 0)
-  for pattern in Spectrum.of(plate).patterns {
+  var tuning = Tuning(Spectrum.of(plate), 0)
+  for rank in 0..12 {
+    tuning.choose(rank)
     var pile = Sand(), dice = Dice(7)
     pile.pour(on_pins + [loose], surface)
-    tremor = Tremor { heights: pattern.heights, strength: 1.0, seconds: 0.05 }
+    tremor = Tremor.of(plate, tuning, 1.0, 0.05) else panic("they're this plate's patterns")
     _ = shake(edit pile, tremor, surface, edit dice)
     expect pile.grains[..3] == on_pins and pile.grains[3] != loose
   }

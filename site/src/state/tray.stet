@@ -2,7 +2,7 @@
 import ../rules/dice { Dice }
 import ../rules/grid { Point }
 import ../rules/sand { Grain, Pigment, Sand }
-import ../rules/shaking
+import ../rules/shaking { Tremor }
 import ./bench
 import ./tuner
 
@@ -105,10 +105,15 @@ fn advance(seconds: F64) {
 }
 
 fn shake(seconds: F64) {
-  // The sand waits for a changed plate's own patterns, since the old ones would shake a new pin.
-  if not tuner.is_current { return }
-  heights = tuner.heights else return
-  tremor = shaking.Tremor { heights, strength: @strength, seconds }
-  drop(shaking.shake(edit @pile, tremor, bench.surface, edit @rolls))
+  // The sand waits for a changed plate's own patterns.
+  tuning = tuner.latest else return
+  shake_by(Tremor.of(bench.plate, tuning, @strength, seconds) else return)
   @seconds_left = max(@seconds_left - seconds, 0.0)
+}
+
+fn shake_by(tremor: Tremor) {
+  // It spares every pin that's in the plate now, and not just those of an earlier plate.
+  proved require tremor.pins == bench.plate.pins
+
+  drop(shaking.shake(edit @pile, tremor, bench.surface, edit @rolls))
 }

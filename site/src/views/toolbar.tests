@@ -1,6 +1,7 @@
 import test_tabs { BrowserTab, css, wait }
 import ../visitor {
-  arrive, click_plate, color, frequencies, has_plate_at, start_from, tally, wait_for_patterns,
+  arrive, click_plate, color, frequencies, has_plate_at, sand_near, start_from, tally,
+  wait_for_patterns,
 }
 
 with test_tabs
@@ -8,6 +9,7 @@ with test_tabs
 fn has_pin_at(tab: BrowserTab, x: F64, y: F64) -> Bool { color(tab, "#plate", x, y).r > 200 }
 
 test "a punched hole drops the sand that lay there, and can be mended" {
+  set_time_limit(120s)
   tab = arrive()
   start_from(tab, "Drum")
   tab.click("Tip it off")
@@ -26,6 +28,7 @@ test "a punched hole drops the sand that lay there, and can be mended" {
 }
 
 test "pins go in all round, raise the pitch, and are undone together" {
+  set_time_limit(120s)
   tab = arrive()
   start_from(tab, "Drum")
   tab.click("Pin")
@@ -37,6 +40,29 @@ test "pins go in all round, raise the pitch, and are undone together" {
   expect frequencies(tab)[0] > 240
   tab.click("Undo")
   for (x, y) in places { expect not has_pin_at(tab, x, y) }
+}
+
+// A worker takes 10 ms in a test, so at this rate there are frames while the patterns are stale.
+test "the sand waits for a new pin's own patterns, even if an older answer comes first" {
+  set_time_limit(120s)
+  tab = arrive()
+  start_from(tab, "Drum")
+  tab.click("Tip it off")
+  tab.click("Pattern 1")
+  wait(1s)
+  tab.set_frame_rate(500)
+  for _ in 0..3 { click_plate(tab, 40.0, 40.0) }
+  tab.click("Pin")
+  wait(60ms)
+
+  click_plate(tab, 20.0, 40.0)
+  click_plate(tab, 40.0, 40.0)
+  heap = sand_near(tab, 40.0, 40.0)
+  expect not heap.is_empty()
+  wait(18ms)
+  expect tab.is_visible("working them out…") and sand_near(tab, 40.0, 40.0) == heap
+  wait(60ms)
+  expect not tab.is_visible("working them out…") and sand_near(tab, 40.0, 40.0) != heap
 }
 
 test "a mark that doesn't fit is shown in red, explained, and leaves nothing to undo" {

@@ -84,11 +84,13 @@ fn expect_first_dozen(plate: Plate) {
 }
 
 test "each preset lists its first dozen vibrations, with either rim" {
-  expect_first_dozen(Plate { ..each(Preset.all).plate(), rim: each(Rim.all) })
+  var plate = each(Preset.all).plate()
+  plate.rim = each(Rim.all)
+  expect_first_dozen(plate)
 }
 
 test "a free plate whose pins are all stranded floats, and doesn't list that" {
-  var plate = Plate { rim: :free }
+  var plate = Plate(rim: :free)
   for column in [5, 75] { expect plate.add(:pin(Node { column, row: 40 })) is none }
   plate.shape.turn(:waist, 100)
   expect plate.standing_pins().is_empty()
@@ -115,6 +117,7 @@ test "any plate lists its first dozen vibrations, even once the dials have stran
   reshaped: Shape?,
 ) {
   set_time_limit(120s)
-  plate = marked(Plate { shape, rim }, seed)
-  expect_first_dozen(Plate { ..plate, shape: reshaped else shape })
+  var plate = marked(Plate(shape: shape, rim: rim), seed)
+  plate.shape = reshaped else shape
+  expect_first_dozen(plate)
 }

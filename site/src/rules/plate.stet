@@ -23,14 +23,42 @@ pub table HoleSize | label: Str | radius: F64 {
 
 pub data Hole { center: Point, size: HoleSize }
 
-pub data Plate {
-  shape: Shape = Shape {},
-  rim: Rim = :clamped,
-  holes: List<Hole> = [],
-  pins: List<Node> = [],
+pub type Plate {
+  pub shape: Shape = Shape {},
+  pub rim: Rim = :clamped,
+  pub readonly holes: List<Hole> = [],
+  pub readonly pins: List<Node> = [],
 } where holes.size <= max_holes and pins.size <= max_pins
+  // Holes that ran together could cut a piece loose, and a pin in a hole would hold nothing. A
+  // saved plate that breaks this isn't read.
+  claim are_spaced(@holes, @pins)
 
 pub Plate is Json
+
+pub fn Plate.new(
+  shape: Shape = Shape {},
+  rim: Rim = :clamped,
+  take holes: List<Hole> = [],
+  take pins: List<Node> = [],
+) -> Plate {
+  require are_spaced(holes, pins)
+
+  Plate { shape, rim, holes, pins }
+}
+
+// Whether no two of these marks crowd each other.
+fn are_spaced(holes: [Hole], pins: [Node]) -> Bool {
+  are_holes_apart = every later, hole in holes {
+    every earlier in 0..later { not Mark.hole(holes[earlier]).crowds(:hole(hole)) }
+  }
+
+  are_pins_apart = every later, pin in pins {
+    every earlier in 0..later { not Mark.pin(pin).crowds(:pin(pins[earlier])) }
+  }
+
+  are_pins_clear = holes.all(hole => pins.all(pin => not Mark.hole(hole).crowds(:pin(pin))))
+  are_holes_apart and are_pins_apart and are_pins_clear
+}
 
 pub type Mark = hole(Hole) | pin(Node)
 
@@ -110,7 +138,11 @@ pub fn Plate.refusal(self, mark: Mark) -> Refusal? {
   if mark is :hole(_) and @holes.size == max_holes { return :too_many_holes }
   if mark is :pin(_) and @pins.size == max_pins { return :too_many_pins }
   if not mark.fits(@shape.outline()) { return :off_plate }
-  if @marks().any(other => other.crowds(mark)) { return :crowded }
+
+  // Crowding is mutual, but a proof can't tell, so each pair goes the same way round as in
+  // are_spaced.
+  if @holes.any(hole => Mark.hole(hole).crowds(mark)) { return :crowded }
+  if @pins.any(pin => mark.crowds(:pin(pin))) { return :crowded }
   none
 }
 
@@ -118,6 +150,7 @@ pub fn Plate.refusal(self, mark: Mark) -> Refusal? {
 pub fn Plate.add(edit self, mark: Mark) -> Refusal? {
   claim if result is not none { identical(self, old self) }
   claim if result is none and mark is :pin(node) { @pins == old @pins + [node] }
+  claim if result is none and mark is :hole(hole) { identical(@holes, old @holes + [hole]) }
 
   if @refusal(mark) is some(refusal) { return refusal }
   match mark {

@@ -51,3 +51,58 @@ test "the nearest mark is the one that's found and removed" {
   plate.remove(hole(40.0, 40.0))
   expect plate.marks() == [pin(47, 40)]
 }
+
+// What a plate's saved text could be edited to say.
+data Edited { holes: List<Hole>, pins: List<Node> }
+Edited is Json
+
+fn read_saved(holes: [Hole], pins: [Node]) -> Plate? {
+  json.try_decode<Plate>(json.encode(Edited { holes, pins }))
+}
+
+fn large_hole(x: F64, y: F64) -> Hole { Hole { center: Point { x, y }, size: :large } }
+
+test "a saved ring of holes that would cut the middle loose isn't read" {
+  ring = List.filled_by(8, i => Hole {
+    center: grid.center + Point { x: 0.0, y: 18.0 }.turned(F64(45 * i).to_radians()),
+    size: :large,
+  })
+
+  expect read_saved(ring, []) is none
+  expect read_saved([ring[0], ring[2], ring[4], ring[6]], [])?.holes.size == 4
+}
+
+test "saved marks have to be a cell and a half apart" {
+  first = large_hole(30.0, 40.0)
+  expect read_saved([first, large_hole(47.5, 40.0)], []) is not none
+  expect read_saved([first, large_hole(47.4, 40.0)], []) is none
+  expect read_saved([first], [Node { column: 41, row: 40 }]) is not none
+  expect read_saved([first], [Node { column: 40, row: 40 }]) is none
+  expect read_saved([first], [Node { column: 30, row: 40 }]) is none
+  expect read_saved([], [Node { column: 30, row: 40 }, Node { column: 34, row: 40 }]) is not none
+  expect read_saved([], [Node { column: 30, row: 40 }, Node { column: 33, row: 40 }]) is none
+}
+
+test "a saved hole that's absurdly far away stays closed" {
+  far = each(1e9, -1e160, 1.7e308)
+  plate = read_saved([large_hole(far, far)], []) else panic("it crowds nothing")
+  expect plate.open_holes().is_empty()
+}
+
+test "any plate that a visitor makes is read back as it was saved" (
+  shape: Shape,
+  rim: Rim,
+  marks: List<(Node, HoleSize?)>,
+) {
+  var plate = Plate { shape: Shape { corners: 100 }, rim }
+  for (node, punch) in marks {
+    // Squeezing them toward the middle makes many of them meet.
+    center = grid.center + node.point() / 3.0
+    _ = plate.add(
+      if punch is some(size) { :hole(Hole { center, size }) } else { :pin(Node.nearest(center)) }
+    )
+  }
+
+  plate.shape = shape
+  expect json.try_decode<Plate>(json.encode(plate)) == plate
+}

@@ -1,5 +1,5 @@
 fn layer(count: Size) -> Layer {
-  Layer.of(Plate {}, "No. {count}", List.filled(count, Grain {
+  Layer.of(Plate(), "No. {count}", List.filled(count, Grain {
     x: 1,
     y: 2,
     pigment: :rose,
@@ -8,12 +8,12 @@ fn layer(count: Size) -> Layer {
 }
 
 test "every grain comes back from a saved print as it lay" (grains: List<Grain>) {
-  saved = json.encode(Print { number: 1, paper: :cream, layers: [Layer.of(Plate {}, "", grains)] })
+  saved = json.encode(Print { number: 1, paper: :cream, layers: [Layer.of(Plate(), "", grains)] })
   expect json.decode<Print>(saved).top_layer().grains() == grains
 }
 
 test "a damaged layer gives what it can" (packed: List<u8>) {
-  damaged = Layer { plate: Plate {}, caption: "", packed }
+  damaged = Layer { plate: Plate(), caption: "", packed }
   expect damaged.grains().size <= damaged.grain_count()
 }
 

@@ -7,7 +7,7 @@ const spike = Shape { sides: 3, corners: 100, petals: 45, twist: 55, stretch: -6
 // A free plate that one pin holds has a lowest pattern in which it all flaps the same way, with a
 // deep dimple at the pin. A pin that held only its own point would leave neither.
 fn expect_to_hang_from(shape: Shape, pin: Node) {
-  var plate = Plate { shape, rim: :free }
+  var plate = Plate(shape: shape, rim: :free)
   expect plate.add(:pin(pin)) is none
 
   heights = Spectrum.of(plate).patterns[0].heights

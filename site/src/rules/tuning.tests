@@ -6,7 +6,7 @@ expect nearly_match(400, 412) and nearly_match(412, 400)
 expect not nearly_match(400, 413) and not nearly_match(413, 400)
 
 fn rectangle(stretch: outline.SignedPercent) -> Spectrum {
-  Spectrum.of(Plate { shape: Shape { corners: 100, stretch } })
+  Spectrum.of(Plate(shape: Shape { corners: 100, stretch }))
 }
 
 test "a square's second pattern blends only with its third" {

@@ -2,7 +2,7 @@
 import icons { Icon }
 import ../paint/plate_picture
 import ../rules/outline { Dial }
-import ../rules/plate { Plate, Rim }
+import ../rules/plate { Rim }
 import ../rules/presets { Preset }
 import ../state/bench
 import ../state/tray
@@ -72,15 +72,16 @@ view PresetButton(preset: Preset) {
   </button>
 }
 
+fn choose_rim(rim: Rim) {
+  var changed = bench.plate
+  changed.rim = rim
+  bench.change_to(changed)
+}
+
 view RimChoice() {
   <div class="setting">
     "Rim"
-    <Choices
-      title="Rim"
-      items={Rim.all}
-      chosen={bench.plate.rim}
-      on.choose={bench.change_to(Plate { ..bench.plate, rim: value })}
-    >
+    <Choices title="Rim" items={Rim.all} chosen={bench.plate.rim} on.choose={choose_rim(value)}>
       view label(rim) { {rim.label} }
     </Choices>
   </div>

@@ -86,3 +86,18 @@ test "a saved plate that makes no sense is passed over" {
   tab.reload()
   expect tab.attribute("Flower", "aria-pressed") == "true"
 }
+
+fn reload_with_holes_at(tab: test_tabs.BrowserTab, columns: [Int]) {
+  holes = columns.map(x => `{"center":{"x":` + "{x}" + `,"y":40},"size":"large"}`)
+  tab.store(:local, "plate", `{"holes":[` + holes.join(",") + "]}")
+  tab.reload()
+}
+
+test "a saved plate whose holes overlap is passed over, and one whose holes don't is used" {
+  set_time_limit(120s)
+  tab = arrive()
+  reload_with_holes_at(tab, [30, 50])
+  expect tab.attribute("Flower", "aria-pressed") == "false" and not has_plate_at(tab, 30.0, 40.0)
+  reload_with_holes_at(tab, [30, 44])
+  expect tab.attribute("Flower", "aria-pressed") == "true" and has_plate_at(tab, 30.0, 40.0)
+}

@@ -52,6 +52,8 @@ pub fn Tuning.partners(self) -> List<Rank> {
 
 // Drives the plate at this pattern alone.
 pub fn Tuning.choose(edit self, rank: Rank) {
+  claim @chosen == rank and @blend is none and identical(@spectrum, old @spectrum)
+
   @blend = none
   @chosen = rank
 }
@@ -59,12 +61,17 @@ pub fn Tuning.choose(edit self, rank: Rank) {
 // A blend that isn't on offer is ignored.
 pub fn Tuning.set_blend(edit self, blend: Blend) {
   claim if (old self).offers(blend.partner) { @blend == blend } else { identical(self, old self) }
+  claim @chosen == old @chosen and identical(@spectrum, old @spectrum)
 
   if @offers(blend.partner) { @blend = blend }
 }
 
 // The same choice on a reshaped plate. A blend lasts only while its frequencies still match.
 pub fn Tuning.moved_to(self, take spectrum: Spectrum) -> Tuning {
+  claim identical(result.spectrum, spectrum) and result.chosen == @chosen
+  claim result.blend
+    == if @blend is some(blend) and result.offers(blend.partner) { @blend } else { none }
+
   var tuning = Tuning(spectrum, @chosen)
   if @blend is some(blend) { tuning.set_blend(blend) }
   tuning
@@ -73,6 +80,16 @@ pub fn Tuning.moved_to(self, take spectrum: Spectrum) -> Tuning {
 // How far each point of the plate swings.
 pub fn Tuning.heights(self) -> Field {
   claim every pin in @spectrum.plate.pins { result.at_node(pin) == 0.0 }
+
+  // No pattern gets in but the chosen one and its partner.
+  claim if @blend is none { identical(result, @spectrum.patterns[@chosen].heights) }
+  claim if @blend is some(blend) {
+    every node: grid.Node {
+      if @is_still_in(@chosen, node) and @is_still_in(blend.partner, node) {
+        result.at_node(node) == 0.0
+      }
+    }
+  }
 
   own = @spectrum.patterns[@chosen].heights
   blend = @blend else return own
@@ -85,6 +102,10 @@ pub fn Tuning.heights(self) -> Field {
       i => own.values[i] * own_weight + other.values[i] * other_weight,
     ),
   }
+}
+
+spec fn Tuning.is_still_in(self, rank: Rank, node: grid.Node) -> Bool {
+  @spectrum.patterns[rank].heights.at_node(node) == 0.0
 }
 
 pub data Note { hertz: u16, share: Percent }

@@ -1,5 +1,5 @@
 import test_tabs { BrowserTab, css }
-import ../visitor { arrive, caption, color, start_from, wait_for_patterns }
+import ../visitor { arrive, caption, color, frequencies, start_from, wait_for_patterns }
 
 with test_tabs
 
@@ -18,6 +18,26 @@ test "a drum's twin patterns are offered for blending, and its lone ones aren't"
   expect offers(tab) == ["No. 4"]
   tab.click("Pattern 6")
   expect offers(tab).is_empty() and tab.has_text(css(".blender"), "No. 6 stands alone.")
+}
+
+test "each pattern is offered just the partners whose shown frequencies are within 3%" {
+  set_time_limit(120s)
+  tab = arrive()
+  start_from(tab, "Drum")
+  tab.click("Free")
+  wait_for_patterns()
+  hertz = frequencies(tab)
+  for chosen, own in hertz {
+    tab.click("Pattern {chosen + 1}")
+    near = List
+      .filled_by(12, rank => rank)
+      .filter(rank => rank != chosen and 100 * max(own, hertz[rank]) <= 103 * min(own, hertz[rank]))
+    expect offers(tab) == near.map(rank => "No. {rank + 1}")
+  }
+
+  // A free circle's wave numbers 5.318 and 5.331 each come twice.
+  tab.click("Pattern 9")
+  expect offers(tab) == ["No. 8", "No. 10", "No. 11"]
 }
 
 test "a blend can be mixed, flipped and switched off" {

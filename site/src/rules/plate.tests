@@ -106,3 +106,14 @@ test "any plate that a visitor makes is read back as it was saved" (
   plate.shape = shape
   expect json.try_decode<Plate>(json.encode(plate)) == plate
 }
+
+test "the surface is the distance to the nearest edge, and a closed hole leaves no mark on it" {
+  (open, closed) = (large_hole(30.0, 45.0), large_hole(70.0, 40.0))
+  surface = Plate(holes: [open, closed]).surface()
+  for index in 0..grid.node_count {
+    point = Node.at_index(index).point()
+    from_rim = 37.0 - (point.x - 40.0).hypot(point.y - 40.0)
+    from_hole = (point.x - 30.0).hypot(point.y - 45.0) - 8.0
+    expect surface.values[index].is_near(min(from_rim, from_hole), 0.01)
+  }
+}

@@ -1,3 +1,5 @@
+import ./grid
+
 fn layer(count: Size) -> Layer {
   Layer.of(Plate(), "No. {count}", List.filled(count, Grain {
     x: 1,
@@ -23,4 +25,12 @@ test "a sheet holds from one layer to four" {
   expect sheet.grain_count() == 1 + 2 + 3 + 4 and sheet.top_layer().caption == "No. 4"
   for _ in 0..9 { sheet.lift_top_layer() }
   expect sheet.layers == [layer(1)]
+}
+
+test "a saved print isn't read if its plate's pins crowd each other" {
+  pins: List<grid.Node> = [grid.Node { column: 30, row: 40 }, grid.Node { column: 50, row: 40 }]
+  layers: List<Layer> = [Layer.of(Plate(pins: pins), "", [])]
+  saved = json.encode(Print { number: 1, paper: :cream, layers })
+  expect json.try_decode<Print>(saved.replace(`"column":50`, `"column":34`)) is not none
+  expect json.try_decode<Print>(saved.replace(`"column":50`, `"column":31`)) is none
 }

@@ -82,8 +82,10 @@ pub proof fn still_when_sampled(field: Field, node: Node) {
   require field.at_node(node) == 0.0
   claim is_nothing(field.at(node.point()))
 
+  // The node is at one end of its cell, across and down.
   line_is_exact(node.column)
   line_is_exact(node.row)
+
   (column, row) = (min(node.column, cells - 1), min(node.row, cells - 1))
   (across, down) = (F64(node.column) - F64(column), F64(node.row) - F64(row))
   (above, below) = (row * side + column, (row + 1) * side + column)

@@ -76,6 +76,7 @@ pub fn Sand.pour(edit self, grains: [Grain], surface: Field) -> ignorable List<G
 
   var missed = List<Grain>()
   for grain in grains {
+    // Those that have missed are counted as spilled after the loop.
     invariant @grains.size + @spilled + missed.size == @poured
 
     if @grains.size == capacity { break }

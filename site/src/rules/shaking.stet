@@ -85,7 +85,8 @@ fn Tremor.hop(self, from: Point, near_enough: F64, edit dice: Dice) -> Point? {
   steepness = ground.slope.length() + 0.002
   swing = ground.value.abs()
 
-  // The swing over the steepness is about the distance to the nearest still line.
+  // The swing over the steepness is about the distance to the nearest still line. The test is this
+  // way round so that a swing that isn't a number moves nothing.
   is_shifted = swing > near_enough * steepness
   if not is_shifted { return none }
   vigor = @strength * swing.sqrt()

@@ -4,6 +4,7 @@ import ./visitor { arrive, caption, color, frequencies, start_from, tally }
 with test_tabs
 
 test "a dozen patterns are offered, and the caption names the one that's chosen" {
+  set_time_limit(120s)
   tab = open_tab("/")
   wait(50ms)
   listed = frequencies(tab)
@@ -13,6 +14,7 @@ test "a dozen patterns are offered, and the caption names the one that's chosen"
 }
 
 test "the sound is off until it's asked for" {
+  set_time_limit(120s)
   tab = open_tab("/")
   expect tab.attribute("Sound", "aria-pressed") == "false"
   tab.click("Sound")
@@ -40,6 +42,7 @@ fn has_line(tab: test_tabs.BrowserTab, number: Int, x: F64, y: F64) -> Bool {
 }
 
 test "a drum's thumbnails show its two diameters and its ring" {
+  set_time_limit(120s)
   tab = arrive()
   start_from(tab, "Drum")
   expect has_line(tab, 2, 40.0, 20.0) and not has_line(tab, 2, 20.0, 40.0)

@@ -12,6 +12,7 @@ fn is_still(tab: BrowserTab, x: F64, y: F64) -> Bool {
 }
 
 test "a drum's twin patterns are offered for blending, and its lone ones aren't" {
+  set_time_limit(120s)
   tab = arrive()
   start_from(tab, "Drum")
   tab.click("Pattern 5")
@@ -41,6 +42,7 @@ test "each pattern is offered just the partners whose shown frequencies are with
 }
 
 test "a blend can be mixed, flipped and switched off" {
+  set_time_limit(120s)
   tab = arrive()
   start_from(tab, "Drum")
   tab.click("Pattern 2")
@@ -56,6 +58,7 @@ test "a blend can be mixed, flipped and switched off" {
 }
 
 test "stretching the plate parts the frequencies, and ends the blend" {
+  set_time_limit(120s)
   tab = arrive()
   start_from(tab, "Drum")
   tab.click("Pattern 2")

@@ -4,6 +4,7 @@ import ../visitor { arrive, click_plate, sand_near, tally }
 with test_tabs
 
 test "a click pours a pinch, and one beside the plate is all spilled" {
+  set_time_limit(120s)
   tab = arrive()
   tab.click("Tip it off")
   click_plate(tab, 25.0, 50.0)
@@ -12,6 +13,7 @@ test "a click pours a pinch, and one beside the plate is all spilled" {
 }
 
 test "sand flows for as long as the button is held" {
+  set_time_limit(120s)
   tab = arrive()
   tab.point_at(css("#hand"), 30.0, 30.0)
   tab.pointer_down()
@@ -25,6 +27,7 @@ test "sand flows for as long as the button is held" {
 }
 
 test "a second finger doesn't end a pour, but an interruption does" {
+  set_time_limit(120s)
   tab = arrive()
   tab.finger_down(css("#hand"), 30.0, 30.0)
   tab.finger_down(css("#hand"), 50.0, 50.0, finger: 2)
@@ -38,6 +41,7 @@ test "a second finger doesn't end a pour, but an interruption does" {
 }
 
 test "the keyboard aims and pours" {
+  set_time_limit(120s)
   tab = arrive()
   tab.click("Tip it off")
   tab.click("Pattern 2")

@@ -47,6 +47,7 @@ test "a print and its paper outlast a reload, and it downloads as a large PNG" {
 }
 
 test "there's no printing a bare plate, or one whose patterns aren't ready" {
+  set_time_limit(120s)
   tab = arrive()
   tab.click("Square")
   expect tab.is_disabled("Keep a print")

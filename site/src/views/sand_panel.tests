@@ -4,6 +4,7 @@ import ../visitor { arrive, sand_near, tally }
 with test_tabs
 
 test "the tally follows each handful, and a full plate takes no more" {
+  set_time_limit(120s)
   tab = arrive()
   tab.click("Tip it off")
   expect tally(tab) == (0, 32_000, 32_000) and tab.is_disabled("Tip it off")

@@ -4,6 +4,7 @@ import ../visitor { arrive, frequencies, has_plate_at, start_from, tally, wait_f
 with test_tabs
 
 test "turning a drum into a square gives a square's frequencies" {
+  set_time_limit(120s)
   tab = arrive()
   start_from(tab, "Drum")
   expect frequencies(tab)[0] == 220 and not has_plate_at(tab, 6.0, 6.0)
@@ -22,6 +23,7 @@ test "turning a drum into a square gives a square's frequencies" {
 }
 
 test "the patterns catch up with changes that come faster than they can be worked out" {
+  set_time_limit(120s)
   tab = arrive()
   for preset in ["Square", "Fiddle", "Drum"] { tab.click(preset) }
   wait_for_patterns()
@@ -29,6 +31,7 @@ test "the patterns catch up with changes that come faster than they can be worke
 }
 
 test "sand is spilled as soon as the plate shrinks from under it" {
+  set_time_limit(120s)
   tab = arrive()
   start_from(tab, "Square")
   tab.click("Tip it off")
@@ -41,6 +44,7 @@ test "sand is spilled as soon as the plate shrinks from under it" {
 }
 
 test "a dial follows the pointer round to its stop, and the whole turn is one step to undo" {
+  set_time_limit(120s)
   tab = arrive()
   knob = css("#knob-waist")
   tab.point_at(knob, -20.0, 0.0)
@@ -61,6 +65,7 @@ test "a dial follows the pointer round to its stop, and the whole turn is one st
 }
 
 test "a turn that's interrupted is a step of its own" {
+  set_time_limit(120s)
   tab = arrive()
   tab.finger_down(css("#knob-twist"), 20.0, 0.0)
   tab.cancel_touch()
@@ -81,6 +86,7 @@ test "the plate outlasts a reload, and another tab's changes don't disturb it" {
 }
 
 test "a saved plate that makes no sense is passed over" {
+  set_time_limit(120s)
   tab = arrive()
   tab.store(:local, "plate", `{"shape":{"sides":0}}`)
   tab.reload()

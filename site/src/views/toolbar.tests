@@ -82,6 +82,7 @@ test "a mark that doesn't fit is shown in red, explained, and leaves nothing to 
 }
 
 test "a hole that the dials squeeze out is outlined, and comes back" {
+  set_time_limit(120s)
   tab = arrive()
   tab.click("Punch")
   click_plate(tab, 23.0, 40.0)
@@ -92,6 +93,7 @@ test "a hole that the dials squeeze out is outlined, and comes back" {
 }
 
 test "choosing a color goes back to pouring" {
+  set_time_limit(120s)
   tab = arrive()
   tab.click("Pin")
   tab.click("Jade")

@@ -1,5 +1,5 @@
 import test_tabs { BrowserTab, TestColor, css, wait }
-import ../visitor { arrive, start_from, tally, wait_for_patterns }
+import ../visitor { arrive, click_plate, start_from, tally, wait_for_patterns }
 
 with test_tabs
 
@@ -128,4 +128,40 @@ test "an overprint shows both patterns' lines" {
   press(tab, "Overprint")
   expect has_saffron_near(tab, 25.0, 40.0) and has_saffron_near(tab, 40.0, 25.0)
   expect not has_saffron_near(tab, 25.0, 25.0)
+}
+
+fn overprint_pattern(tab: BrowserTab, number: Int) {
+  tab.click("Pattern {number}")
+  press(tab, "Overprint")
+}
+
+// A pinch of sand is much quicker to print than a plateful.
+fn open_print_of(tab: BrowserTab, layer_count: Int) {
+  tab.click("Tip it off")
+  tab.click("Pattern 1")
+  click_plate(tab, 40.0, 40.0)
+  press(tab, "Keep a print")
+  for number in 2..=layer_count {
+    tab.click("Close")
+    overprint_pattern(tab, number)
+  }
+}
+
+// The patterns that the open print's layers were made with.
+fn patterns(tab: BrowserTab) -> List<Text> { layers(tab).map(layer => layer.cut_text(" ·").0) }
+
+test "a layer that's put back after its print has filled up gets a sheet of its own" {
+  set_time_limit(120s)
+  tab = arrive()
+  open_print_of(tab, 4)
+  press(tab, "Indigo")
+  press(tab, "Remove the top layer")
+  tab.click("Close")
+  overprint_pattern(tab, 5)
+  press(tab, "Put it back")
+  expect patterns(tab) == ["No. 1", "No. 2", "No. 3", "No. 5"]
+  expect tab.is_visible("Its print is full or gone, so that layer is now Print 2.")
+  tab.click("Close")
+  press(tab, "Open print 2")
+  expect patterns(tab) == ["No. 4"] and tab.attribute("Indigo", "aria-pressed") == "true"
 }

@@ -60,6 +60,9 @@ pub fn Print.top_layer(self) -> read Layer { @layers[@layers.size - 1] }
 pub fn Print.grain_count(self) -> Int { @layers.sum(layer => layer.grain_count()) }
 
 pub fn Print.overprint(edit self, take layer: Layer) {
+  // A layer that's handed over is never dropped.
+  claim identical(@layers, old @layers + [layer])
+
   if @has_room() { @layers.push(layer) }
 }
 

@@ -165,3 +165,46 @@ test "a layer that's put back after its print has filled up gets a sheet of its 
   press(tab, "Open print 2")
   expect patterns(tab) == ["No. 4"] and tab.attribute("Indigo", "aria-pressed") == "true"
 }
+
+fn patterns_on_shelf(tab: BrowserTab) -> List<Text> {
+  var found = List<Text>()
+  for number in 1..=tab.count(css(".shelf li")) {
+    press(tab, "Open print {number}")
+    found += patterns(tab)
+    press(tab, "Close")
+  }
+
+  found.sorted()
+}
+
+type Meanwhile = overprint | keep | remove_another | delete
+
+test "whatever is done meanwhile, taking up every offer to put back loses no layer" {
+  set_time_limit(240s)
+  tab = arrive()
+  open_print_of(tab, 4)
+  var made: List<Text> = ["No. 1", "No. 2", "No. 3", "No. 4"]
+  press(tab, "Remove the top layer")
+  match each(Meanwhile.all) {
+    :overprint => {
+      tab.click("Close")
+      overprint_pattern(tab, 5)
+      made.push("No. 5")
+    }
+    :keep => {
+      tab.click("Close")
+      press(tab, "Keep a print")
+      made.push("No. 4")
+    }
+    :remove_another => press(tab, "Remove the top layer")
+    :delete => press(tab, "Delete")
+  }
+
+  // The offers are taken from the newest to the oldest, or the other way round.
+  position = each("nth-child", "nth-last-child")
+  offer = css(":{position}(1 of [data-kind]:has(button ~ button)) button", text: "Put it back")
+  while tab.count(css("button", text: "Put it back")) > 0 { press(tab, offer) }
+  tab.reload()
+  wait(500ms)
+  expect patterns_on_shelf(tab) == made
+}

@@ -60,10 +60,12 @@ pub fn Print.top_layer(self) -> read Layer { @layers[@layers.size - 1] }
 pub fn Print.grain_count(self) -> Int { @layers.sum(layer => layer.grain_count()) }
 
 pub fn Print.overprint(edit self, take layer: Layer) {
+  proved require @has_room()
+
   // A layer that's handed over is never dropped.
   claim identical(@layers, old @layers + [layer])
 
-  if @has_room() { @layers.push(layer) }
+  @layers.push(layer)
 }
 
 // The first layer stays.

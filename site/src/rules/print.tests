@@ -21,7 +21,10 @@ test "a damaged layer gives what it can" (packed: List<u8>) {
 
 test "a sheet holds from one layer to four" {
   var sheet = Print { number: 1, paper: :cream, layers: [layer(1)] }
-  for count in 2..=5 { sheet.overprint(layer(count)) }
+  for count in 2..=5 {
+    if sheet.has_room() { sheet.overprint(layer(count)) }
+  }
+
   expect sheet.grain_count() == 1 + 2 + 3 + 4 and sheet.top_layer().caption == "No. 4"
   for _ in 0..9 { sheet.lift_top_layer() }
   expect sheet.layers == [layer(1)]

@@ -31,28 +31,35 @@ fn impression() -> Layer? {
 // A new print is on the same paper as the last.
 pub fn keep() {
   layer = impression() else return
-  id = page.uuid()
-  @saved.set(id, Print {
-    number: @next_number,
-    paper: @newest?.paper else :charcoal,
-    layers: [layer],
-  })
-
-  open(id)
+  open(start_print(layer, @newest?.paper else :charcoal))
 }
 
 pub fn overprint_newest() {
   layer = impression() else return
   id = @ids.first() else return
-  add_layer(id, layer)
-  open(id)
+  open(add_layer(id, layer, @prints[id].paper))
+}
+
+// Returns the id of the print that got the layer. If this one is full or gone, that's a new print
+// on the given paper.
+pub fn add_layer(id: Str, layer: Layer, paper: Paper) -> Text {
+  var sheet = @prints.get(id) else return start_print(layer, paper)
+  if not sheet.has_room() { return start_print(layer, paper) }
+  sheet.overprint(layer)
+  @saved.set(id, sheet)
+  id
+}
+
+fn start_print(layer: Layer, paper: Paper) -> Text {
+  id = page.uuid()
+  @saved.set(id, Print { number: @next_number, paper, layers: [layer] })
+  id
 }
 
 pub fn open(id: Str) { @open_id = id }
 pub fn close() { @open_id = none }
 
 pub fn choose_paper(id: Str, paper: Paper) { @saved.change(id, sheet => sheet.paper = paper) }
-pub fn add_layer(id: Str, layer: Layer) { @saved.change(id, sheet => sheet.overprint(layer)) }
 pub fn lift_top_layer(id: Str) { @saved.change(id, sheet => sheet.lift_top_layer()) }
 
 pub fn delete(id: Str) {

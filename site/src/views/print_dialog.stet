@@ -54,7 +54,7 @@ view Afterthoughts(id: Str, sheet: Print) {
   }
   <div class="afterthoughts">
     if sheet.layers.size > 1 {
-      <button class="ghost" on.click={lift(id, sheet.top_layer())}>
+      <button class="ghost" on.click={lift(id, sheet.top_layer(), sheet.paper)}>
         <Icon name={icons.layers}/>"Remove the top layer"
       </button>
     }
@@ -71,11 +71,15 @@ fn reuse_plate(sheet: Print) {
   shelf.close()
 }
 
-action lift(id: Text, layer: Layer) {
+action lift(id: Text, layer: Layer, paper: Paper) {
   overlap if running
 
   shelf.lift_top_layer(id)
-  if await toasts.show_with_button("Layer removed", "Put it back") { shelf.add_layer(id, layer) }
+  if not await toasts.show_with_button("Layer removed", "Put it back") { return }
+  home = shelf.add_layer(id, layer, paper)
+  if home != id {
+    toasts.show("Its print is full or gone, so that layer is now Print {shelf.prints[home].number}.")
+  }
 }
 
 action delete(id: Text, sheet: Print) {

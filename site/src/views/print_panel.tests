@@ -116,6 +116,14 @@ test "two tabs share the shelf, and a print that one deletes closes in the other
   expect not first.is_visible("Print 1")
 }
 
+test "a print that's put back in one tab doesn't spring open in another" {
+  set_time_limit(120s)
+  (first, second) = (arrive(), arrive())
+  press(first, "Keep a print")
+  for button in ["Open print 1", "Delete", "Put it back"] { press(second, button) }
+  expect not first.is_visible("Print 1") and first.is_enabled("Open print 1")
+}
+
 test "an overprint shows both patterns' lines" {
   set_time_limit(120s)
   tab = arrive()

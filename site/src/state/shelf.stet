@@ -15,6 +15,7 @@ pub live ids = @prints.keys().sorted_by(id => (-@prints[id].number, copy id))
 
 // The print that's being looked at.
 pub var open_id: Text? = none
+tested claim if @open_id is some(id) { @prints.has(id) }
 
 live newest = @ids.first().map(id => @prints[id])
 live next_number = (@newest?.number else 0) + 1

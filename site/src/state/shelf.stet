@@ -6,7 +6,7 @@ import ./bench
 import ./tray
 import ./tuner
 
-live saved = storage.records<Print>("prints")
+live saved = storage.records<Print>("prints", on.outside_change: close_if_gone())
 
 pub live prints = @saved.all
 
@@ -59,6 +59,10 @@ fn start_print(layer: Layer, paper: Paper) -> Text {
 
 pub fn open(id: Str) { @open_id = id }
 pub fn close() { @open_id = none }
+
+fn close_if_gone() {
+  if @open_id is some(id) and not @prints.has(id) { close() }
+}
 
 pub fn choose_paper(id: Str, paper: Paper) { @saved.change(id, sheet => sheet.paper = paper) }
 pub fn lift_top_layer(id: Str) { @saved.change(id, sheet => sheet.lift_top_layer()) }

@@ -85,6 +85,15 @@ test "the plate outlasts a reload, and another tab's changes don't disturb it" {
   expect tab.value("Twist") == "30"
 }
 
+test "a reload brings back this tab's plate, though another tab changed its own since" {
+  set_time_limit(120s)
+  (tab, other) = (arrive(), arrive())
+  tab.type("Twist", "30")
+  start_from(other, "Drum")
+  tab.reload()
+  expect tab.value("Twist") == "30" and tab.value("Petals") == "45"
+}
+
 test "a saved plate that makes no sense is passed over" {
   set_time_limit(120s)
   tab = arrive()

@@ -1,3 +1,4 @@
+import random
 import test_tabs { css }
 import ../visitor { arrive, frequencies, has_plate_at, start_from, tally, wait_for_patterns }
 
@@ -92,6 +93,32 @@ test "a reload brings back this tab's plate, though another tab changed its own 
   start_from(other, "Drum")
   tab.reload()
   expect tab.value("Twist") == "30" and tab.value("Petals") == "45"
+}
+
+type Errand = turn | reload | reopen
+
+test "a tab keeps its plate until it's closed, and a new one begins with the last that was changed" {
+  set_time_limit(240s)
+  var rng = random.new(each(1, 2))
+  var tabs = [arrive(), arrive()], twists = [0, 0], last_changed = 0
+  for step in 1..=15 {
+    i = rng.below(2)
+    match Errand.all[rng.below(3)] {
+      :turn => {
+        tabs[i].type("Twist", "{step}")
+        twists[i] = step
+        last_changed = step
+      }
+      :reload => tabs[i].reload()
+      :reopen => {
+        tabs[i].close()
+        tabs[i] = arrive()
+        twists[i] = last_changed
+      }
+    }
+
+    for j, tab in tabs { expect tab.value("Twist") == "{twists[j]}" }
+  }
 }
 
 test "a saved plate that makes no sense is passed over" {

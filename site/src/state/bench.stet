@@ -5,10 +5,12 @@ import ../rules/outline { Dial }
 import ../rules/plate { Plate }
 import ../rules/presets { Preset }
 
-// Each tab has a plate of its own. A new visit begins with the one that was changed last.
+// Each tab has a plate of its own, which outlasts a reload. A new visit begins with the one that
+// was changed last.
+live own = storage.slot("tab-plate", Preset.flower.plate(), area: :session)
 live remembered = storage.slot("plate", Preset.flower.plate())
 
-pub var plate = @remembered.value
+pub var plate = @own.found else @remembered.value
 pub live surface = @plate.surface()
 
 var history = History<Plate>.new()
@@ -49,5 +51,8 @@ pub fn step_forward() {
 task remember {
   restart on @plate
 
+  // A reload isn't a change.
+  if @own.found == @plate { return }
+  @own.set(@plate)
   if @plate != @remembered.value { @remembered.set(@plate) }
 }

@@ -1,5 +1,5 @@
 import random
-import test_tabs { css }
+import test_tabs { BrowserTab, css, open_blank_tab }
 import ../visitor { arrive, frequencies, has_plate_at, start_from, tally, wait_for_patterns }
 
 with test_tabs
@@ -93,6 +93,7 @@ test "a reload brings back this tab's plate, though another tab changed its own 
   start_from(other, "Drum")
   tab.reload()
   expect tab.value("Twist") == "30" and tab.value("Petals") == "45"
+  expect arrive().attribute("Drum", "aria-pressed") == "true"
 }
 
 type Errand = turn | reload | reopen
@@ -121,25 +122,30 @@ test "a tab keeps its plate until it's closed, and a new one begins with the las
   }
 }
 
+// The plate may have been saved for a new visit, or by this tab for a reload.
+fn open_with_saved(is_reload: Bool, text: Str) -> BrowserTab {
+  tab = open_blank_tab()
+  if is_reload { tab.store(:session, "tab-plate", text) } else { tab.store(:local, "plate", text) }
+  tab.visit("/")
+  tab
+}
+
 test "a saved plate that makes no sense is passed over" {
   set_time_limit(120s)
-  tab = arrive()
-  tab.store(:local, "plate", `{"shape":{"sides":0}}`)
-  tab.reload()
+  tab = open_with_saved(each(false, true), `{"shape":{"sides":0}}`)
   expect tab.attribute("Flower", "aria-pressed") == "true"
 }
 
-fn reload_with_holes_at(tab: test_tabs.BrowserTab, columns: [Int]) {
+fn with_holes_at(columns: [Int]) -> Text {
   holes = columns.map(x => `{"center":{"x":` + "{x}" + `,"y":40},"size":"large"}`)
-  tab.store(:local, "plate", `{"holes":[` + holes.join(",") + "]}")
-  tab.reload()
+  `{"holes":[` + holes.join(",") + "]}"
 }
 
 test "a saved plate whose holes overlap is passed over, and one whose holes don't is used" {
   set_time_limit(120s)
-  tab = arrive()
-  reload_with_holes_at(tab, [30, 50])
+  is_reload = each(false, true)
+  var tab = open_with_saved(is_reload, with_holes_at([30, 50]))
   expect tab.attribute("Flower", "aria-pressed") == "false" and not has_plate_at(tab, 30.0, 40.0)
-  reload_with_holes_at(tab, [30, 44])
+  tab = open_with_saved(is_reload, with_holes_at([30, 44]))
   expect tab.attribute("Flower", "aria-pressed") == "true" and has_plate_at(tab, 30.0, 40.0)
 }

@@ -59,3 +59,17 @@ test "whatever is pressed, the page keeps going and the grains add up" {
   (lying, spilled, poured) = tally(tab)
   expect lying + spilled == poured
 }
+
+fn is_focus_under_plate(tab: test_tabs.BrowserTab) -> Bool {
+  is_outside_scene = tab.count(css(".scene :focus")) == 0
+  is_outside_scene and tab.bounding_box(css(":focus")).overlaps(tab.bounding_box(css(".scene")))
+}
+
+test "on a laptop at double zoom, tabbing back to a color doesn't leave it under the plate" {
+  set_time_limit(120s)
+  tab = arrive()
+  tab.resize(640, 400)
+  tab.focus("Keep a print")
+  for _ in 0..3 { tab.press("shift+tab") }
+  expect tab.is_focused("Jade") and not is_focus_under_plate(tab)
+}

@@ -73,3 +73,20 @@ test "on a laptop at double zoom, tabbing back to a color doesn't leave it under
   for _ in 0..3 { tab.press("shift+tab") }
   expect tab.is_focused("Jade") and not is_focus_under_plate(tab)
 }
+
+test "every control is in sight as the keyboard comes to it, from either side" {
+  set_time_limit(120s)
+  (width, height) = each((360, 740), (640, 400), (820, 600), (1280, 500))
+  tab = arrive()
+  tab.resize(width, height)
+  for (from, key, to) in [
+    ("Flower", "tab", "Keep a print"), ("Keep a print", "shift+tab", "Flower"),
+  ] {
+    tab.focus(from)
+    while not tab.is_focused(to) {
+      tab.press(key)
+      box = tab.bounding_box(css(":focus"))
+      expect 0.0 < box.y + box.height / 2.0 < F64(height) and not is_focus_under_plate(tab)
+    }
+  }
+}

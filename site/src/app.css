@@ -43,4 +43,7 @@
   .title { padding-bottom: 1rem }
   .middle { --stage-size: 42dvh; display: contents }
   .left, .right { order: 1 }
+
+  /* A control that takes the focus has to scroll clear of the plate and its caption. */
+  .studio :global(:is(.step, .toolbar) :is(button, input)) { scroll-margin-top: calc(42dvh + 3rem) }
 }

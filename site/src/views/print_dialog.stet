@@ -78,7 +78,9 @@ action lift(id: Text, layer: Layer, paper: Paper) {
   if not await toasts.show_with_button("Layer removed", "Put it back") { return }
   home = shelf.add_layer(id, layer, paper)
   if home != id {
-    toasts.show("Its print is full or gone, so that layer is now Print {shelf.prints[home].number}.")
+    toasts.show(
+      "Its print is full or gone, so that layer is now Print {shelf.prints[home].number}."
+    )
   }
 }
 

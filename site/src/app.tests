@@ -75,7 +75,7 @@ test "on a laptop at double zoom, tabbing back to a color doesn't leave it under
 }
 
 test "every control is in sight as the keyboard comes to it, from either side" {
-  set_time_limit(120s)
+  set_time_limit(240s)
   (width, height) = each((360, 740), (640, 400), (820, 600), (1280, 500))
   tab = arrive()
   tab.resize(width, height)

@@ -118,12 +118,13 @@ pub fn Tuning.notes(self) -> List<Note> {
   ]
 }
 
-// As in "No. 4 · 470 Hz", or for a blend "Nos. 4 + 5 · 470 and 472 Hz".
+// As in "No. 4 · 470 Hz", or for a blend "Nos. 4 + 5 · 470 and 472 Hz · 30% No. 5".
 pub fn Tuning.caption(self) -> Text {
   own = @hertz(@chosen)
   blend = @blend else return "No. {@chosen + 1} · {own} Hz"
   other = @hertz(blend.partner)
   sign = if blend.is_flipped { "−" } else { "+" }
   pitch = if own == other { "{own}" } else { "{own} and {other}" }
-  "Nos. {@chosen + 1} {sign} {blend.partner + 1} · {pitch} Hz"
+  partner = blend.partner + 1
+  "Nos. {@chosen + 1} {sign} {partner} · {pitch} Hz · {blend.share}% No. {partner}"
 }

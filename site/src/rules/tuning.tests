@@ -15,7 +15,7 @@ test "a square's second pattern blends only with its third" {
   tuning.set_blend(Blend { partner: 3 })
   expect tuning.caption() == "No. 2 · 321 Hz"
   tuning.set_blend(Blend { partner: 2 })
-  expect tuning.caption() == "Nos. 2 + 3 · 321 Hz"
+  expect tuning.caption() == "Nos. 2 + 3 · 321 Hz · 50% No. 3"
   tuning.choose(2)
   expect tuning.caption() == "No. 3 · 321 Hz"
 }
@@ -40,7 +40,7 @@ test "a blend's two ends are the patterns themselves" {
 test "a blend outlasts a slight stretch, but not one that parts the frequencies" {
   var tuning = Tuning(rectangle(0), 1)
   tuning.set_blend(Blend { partner: 2, is_flipped: true })
-  expect tuning.moved_to(rectangle(4)).caption() == "Nos. 2 − 3 · 323 and 327 Hz"
+  expect tuning.moved_to(rectangle(4)).caption() == "Nos. 2 − 3 · 323 and 327 Hz · 50% No. 3"
   expect tuning.moved_to(rectangle(20)).blend is none
 }
 

@@ -48,11 +48,12 @@ test "a blend can be mixed, flipped and switched off" {
   tab.click("Pattern 2")
   expect is_still(tab, 40.0, 25.0) and not is_still(tab, 55.0, 25.0)
   tab.click("Blend with No. 3")
-  expect caption(tab) == "Nos. 2 + 3 · 350 Hz" and is_still(tab, 55.0, 25.0)
+  expect caption(tab) == "Nos. 2 + 3 · 350 Hz · 50% No. 3" and is_still(tab, 55.0, 25.0)
   tab.click("Flip")
-  expect caption(tab) == "Nos. 2 − 3 · 350 Hz" and is_still(tab, 25.0, 25.0)
+  expect caption(tab) == "Nos. 2 − 3 · 350 Hz · 50% No. 3" and is_still(tab, 25.0, 25.0)
   tab.type("Mix", "100")
   expect tab.is_visible("100% No. 3") and is_still(tab, 25.0, 40.0)
+  expect caption(tab) == "Nos. 2 − 3 · 350 Hz · 100% No. 3"
   tab.click("Blend with No. 3")
   expect caption(tab) == "No. 2 · 350 Hz" and not tab.is_visible("Mix")
 }
@@ -66,4 +67,17 @@ test "stretching the plate parts the frequencies, and ends the blend" {
   tab.type("Stretch", "50")
   wait_for_patterns()
   expect caption(tab).starts_with("No. 2 ·") and offers(tab).is_empty()
+}
+
+test "on a phone, a blend's long caption doesn't push the plate down" {
+  set_time_limit(120s)
+  tab = arrive()
+  tab.resize(320, 640)
+  start_from(tab, "Fiddle")
+  tab.click("Pattern 6")
+  height = tab.bounding_box(css(".scene")).height
+  tab.click("Blend with No. 7")
+  tab.type("Mix", "100")
+  expect caption(tab) == "Nos. 6 + 7 · 426 and 431 Hz · 100% No. 7"
+  expect tab.bounding_box(css(".scene")).height == height
 }

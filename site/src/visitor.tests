@@ -57,3 +57,44 @@ pub fn click_plate(tab: BrowserTab, x: F64, y: F64) {
   tab.pointer_down()
   tab.pointer_up()
 }
+
+// The Square at "Nos. 10 − 11 · 431 Hz · 30% No. 11".
+pub fn blend_the_square(tab: BrowserTab) {
+  start_from(tab, "Square")
+  tab.click("Pattern 10")
+  tab.click("Blend with No. 11")
+  tab.type("Mix", "30")
+  tab.click("Flip")
+}
+
+pub fn has_blended_square(tab: BrowserTab) -> Bool {
+  is_on(tab, "Square") and caption(tab) == "Nos. 10 − 11 · 431 Hz · 30% No. 11"
+    and tab.value("Mix") == "30" and is_on(tab, "Flip")
+}
+
+// The Drum at "No. 6 · 505 Hz".
+pub fn ring_the_drum(tab: BrowserTab) {
+  start_from(tab, "Drum")
+  tab.click("Pattern 6")
+}
+
+pub fn has_ringing_drum(tab: BrowserTab) -> Bool {
+  is_on(tab, "Drum") and caption(tab) == "No. 6 · 505 Hz"
+}
+
+pub fn is_on(tab: BrowserTab, button: Str) -> Bool { tab.attribute(button, "aria-pressed") == "true" }
+
+pub fn undo(tab: BrowserTab) {
+  tab.click("Undo")
+  wait_for_patterns()
+}
+
+pub fn redo(tab: BrowserTab) {
+  tab.click("Redo")
+  wait_for_patterns()
+}
+
+// Each toast ends with the button that dismisses it.
+pub fn warnings(tab: BrowserTab) -> List<Text> {
+  tab.texts(css("[data-kind=warning]")).map(text => text.replace(" ×", ""))
+}

@@ -16,6 +16,10 @@ pub fn nearly_match(a: u16, b: u16) -> Bool {
 // up.
 pub data Blend { partner: Rank, share: Percent = 50, is_flipped: Bool = false }
 
+// A pattern and any blend, apart from a plate. Only a plate's patterns can say whether the blend is
+// on offer.
+pub data Choice { chosen: Rank, blend: Blend? = none }
+
 pub type Tuning {
   pub readonly spectrum: Spectrum,
   pub readonly chosen: Rank,
@@ -66,14 +70,20 @@ pub fn Tuning.set_blend(edit self, blend: Blend) {
   if @offers(blend.partner) { @blend = blend }
 }
 
-// The same choice on a reshaped plate. A blend lasts only while its frequencies still match.
-pub fn Tuning.moved_to(self, take spectrum: Spectrum) -> Tuning {
-  claim identical(result.spectrum, spectrum) and result.chosen == @chosen
-  claim result.blend
-    == if @blend is some(blend) and result.offers(blend.partner) { @blend } else { none }
+pub fn Tuning.choice(self) -> Choice { Choice { chosen: @chosen, blend: @blend } }
 
-  var tuning = Tuning(spectrum, @chosen)
-  if @blend is some(blend) { tuning.set_blend(blend) }
+// Makes the choice among these patterns. Its blend is kept only if their frequencies match.
+pub fn Tuning.of(take spectrum: Spectrum, choice: Choice) -> Tuning {
+  claim identical(result.spectrum, spectrum) and result.chosen == choice.chosen
+  claim result.blend
+    == if choice.blend is some(blend) and result.offers(blend.partner) {
+      choice.blend
+    } else {
+      none
+    }
+
+  var tuning = Tuning(spectrum, choice.chosen)
+  if choice.blend is some(blend) { tuning.set_blend(blend) }
   tuning
 }
 

@@ -40,8 +40,9 @@ test "a blend's two ends are the patterns themselves" {
 test "a blend outlasts a slight stretch, but not one that parts the frequencies" {
   var tuning = Tuning(rectangle(0), 1)
   tuning.set_blend(Blend { partner: 2, is_flipped: true })
-  expect tuning.moved_to(rectangle(4)).caption() == "Nos. 2 − 3 · 323 and 327 Hz · 50% No. 3"
-  expect tuning.moved_to(rectangle(20)).blend is none
+  expect Tuning.of(rectangle(4), tuning.choice()).caption()
+    == "Nos. 2 − 3 · 323 and 327 Hz · 50% No. 3"
+  expect Tuning.of(rectangle(20), tuning.choice()).blend is none
 }
 
 test "a blend sounds both of its notes, each by its share" {

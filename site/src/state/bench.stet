@@ -1,9 +1,11 @@
-// The plate that's being worked on, and its earlier versions.
+// The figure that's being worked on, and its earlier versions.
 import storage
 import extra/undo { History }
+import ../rules/figure { Figure, first_choice }
 import ../rules/outline { Dial }
 import ../rules/plate { Plate }
 import ../rules/presets { Preset }
+import ../rules/tuning { Choice }
 
 // Each tab has a plate of its own, which outlasts a reload. A new visit begins with the one that
 // was changed last.
@@ -11,9 +13,14 @@ live own = storage.slot("tab-plate", Preset.flower.plate(), area: :session)
 live remembered = storage.slot("plate", Preset.flower.plate())
 
 pub var plate = @own.found else @remembered.value
+pub var choice = first_choice
+live current = Figure { plate: @plate, choice: @choice }
 pub live surface = @plate.surface()
 
-var history = History<Plate>.new()
+// This counts up whenever a whole figure comes back.
+pub var comebacks = 0
+
+var history = History<Figure>.new()
 pub live can_undo = @history.can_undo()
 pub live can_redo = @history.can_redo()
 
@@ -22,8 +29,7 @@ var turning: Dial? = none
 
 pub fn change_to(take changed: Plate) {
   if changed == @plate { return }
-  end_turn()
-  @history.record(@plate)
+  begin_step()
   @plate = changed
 }
 
@@ -31,21 +37,37 @@ pub fn turn(dial: Dial, to: Int) {
   var changed = @plate
   changed.shape.turn(dial, to)
   if changed == @plate { return }
-  if @turning != dial { @history.record(@plate) }
+  if @turning != dial { begin_step() }
   @turning = dial
   @plate = changed
 }
 
 pub fn end_turn() { @turning = none }
 
+// This is no step by itself.
+pub fn choose(choice: Choice) { @choice = choice }
+
+fn begin_step() {
+  end_turn()
+  @history.record(@current)
+}
+
 pub fn step_back() {
   end_turn()
-  @history.undo(edit @plate)
+  var shown = copy @current
+  if @history.undo(edit shown) { put_back(shown) }
 }
 
 pub fn step_forward() {
   end_turn()
-  @history.redo(edit @plate)
+  var shown = copy @current
+  if @history.redo(edit shown) { put_back(shown) }
+}
+
+fn put_back(figure: Figure) {
+  @plate = figure.plate
+  @choice = figure.choice
+  @comebacks += 1
 }
 
 task remember {

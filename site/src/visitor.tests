@@ -68,8 +68,10 @@ pub fn blend_the_square(tab: BrowserTab) {
 }
 
 pub fn has_blended_square(tab: BrowserTab) -> Bool {
-  is_on(tab, "Square") and caption(tab) == "Nos. 10 − 11 · 431 Hz · 30% No. 11"
-    and tab.value("Mix") == "30" and is_on(tab, "Flip")
+  is_on(tab, "Square")
+    and caption(tab) == "Nos. 10 − 11 · 431 Hz · 30% No. 11"
+    and tab.value("Mix") == "30"
+    and is_on(tab, "Flip")
 }
 
 // The Drum at "No. 6 · 505 Hz".
@@ -82,7 +84,9 @@ pub fn has_ringing_drum(tab: BrowserTab) -> Bool {
   is_on(tab, "Drum") and caption(tab) == "No. 6 · 505 Hz"
 }
 
-pub fn is_on(tab: BrowserTab, button: Str) -> Bool { tab.attribute(button, "aria-pressed") == "true" }
+pub fn is_on(tab: BrowserTab, button: Str) -> Bool {
+  tab.attribute(button, "aria-pressed") == "true"
+}
 
 pub fn undo(tab: BrowserTab) {
   tab.click("Undo")

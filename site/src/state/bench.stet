@@ -1,19 +1,21 @@
 // The figure that's being worked on, and its earlier versions.
 import storage
 import extra/undo { History }
-import ../rules/figure { Figure, first_choice }
+import ../rules/figure { Figure }
 import ../rules/outline { Dial }
 import ../rules/plate { Plate }
 import ../rules/presets { Preset }
 import ../rules/tuning { Choice }
 
-// Each tab has a plate of its own, which outlasts a reload. A new visit begins with the one that
+// Each tab has a figure of its own, which outlasts a reload. A new visit begins with the one that
 // was changed last.
-live own = storage.slot("tab-plate", Preset.flower.plate(), area: :session)
-live remembered = storage.slot("plate", Preset.flower.plate())
+live own = storage.slot("tab-plate", Figure.first_on(Preset.flower.plate()), area: :session)
+live remembered = storage.slot("plate", Figure.first_on(Preset.flower.plate()))
+live saved = @own.found else @remembered.value
 
-pub var plate = @own.found else @remembered.value
-pub var choice = first_choice
+// These are kept apart so that a new choice doesn't set off the work that a new plate does.
+pub var plate = @saved.plate
+pub var choice = @saved.choice
 live current = Figure { plate: @plate, choice: @choice }
 pub live surface = @plate.surface()
 
@@ -71,10 +73,10 @@ fn put_back(figure: Figure) {
 }
 
 task remember {
-  restart on @plate
+  restart on @current
 
   // A reload isn't a change.
-  if @own.found == @plate { return }
-  @own.set(@plate)
-  if @plate != @remembered.value { @remembered.set(@plate) }
+  if @own.found == @current { return }
+  @own.set(@current)
+  if @current != @remembered.value { @remembered.set(@current) }
 }

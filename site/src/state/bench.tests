@@ -1,4 +1,4 @@
-import test_tabs { BrowserTab }
+import test_tabs { BrowserTab, open_blank_tab }
 import ../visitor {
   arrive, blend_the_square, caption, has_blended_square, has_ringing_drum, is_on, redo,
   ring_the_drum, start_from, undo, wait_for_patterns, warnings,
@@ -70,4 +70,63 @@ test "a figure that was left before its blend could end comes back alone, and th
   expect tab.value("Stretch") == "100" and caption(tab).starts_with("No. 2 ·")
   expect warnings(tab)
     == ["Nos. 2 and 3 don't match closely enough to blend, so No. 2 is shown alone."]
+}
+
+fn reload(tab: BrowserTab) {
+  tab.reload()
+  wait_for_patterns()
+}
+
+test "each tab keeps its whole figure, and a new visit begins with the one that was changed last" {
+  set_time_limit(120s)
+  (tab, other) = (arrive(), arrive())
+  ring_the_drum(other)
+  blend_the_square(tab)
+  reload(other)
+  expect has_ringing_drum(other) and has_blended_square(arrive())
+
+  // A choice is a change too, and a second reload before the patterns have come loses nothing.
+  other.click("Pattern 1")
+  tab.reload()
+  reload(tab)
+  expect has_blended_square(tab) and caption(arrive()) == "No. 1 · 220 Hz"
+}
+
+const old_drum = `{"shape":{"sides":4,"corners":0,"petals":0,"twist":0,"waist":0,"stretch":0},`
+  + `"rim":"clamped","holes":[],"pins":[]}`
+
+test "a plate that was saved before figures were opens on No. 11" {
+  set_time_limit(120s)
+  tab = open_blank_tab()
+  is_reload = each(false, true)
+  if is_reload {
+    tab.store(:session, "tab-plate", old_drum)
+  } else {
+    tab.store(:local, "plate", old_drum)
+  }
+
+  tab.visit("/")
+  wait_for_patterns()
+  expect is_on(tab, "Drum") and caption(tab).starts_with("No. 11 ·")
+
+  // Reading it isn't a change, which a new visit would begin with.
+  expect tab.stored(:local, "plate") == if is_reload { none } else { some(old_drum) }
+}
+
+test "a saved blend that isn't on offer comes back alone, and the page says why" {
+  set_time_limit(120s)
+  tab = open_blank_tab()
+  tab.store(
+    :local,
+    "plate",
+    `{"stet_version":2,"plate":{},"choice":{"chosen":5,"blend":{"partner":0}}}`,
+  )
+
+  tab.visit("/")
+  wait_for_patterns()
+  expect has_ringing_drum(tab)
+  expect warnings(tab)
+    == ["Nos. 6 and 1 don't match closely enough to blend, so No. 6 is shown alone."]
+  reload(tab)
+  expect has_ringing_drum(tab) and warnings(tab).is_empty()
 }

@@ -1,6 +1,6 @@
 // The plate's patterns, and the choice among them.
-import widgets/toasts
 import worker
+import widgets/toasts
 import ../rules/spectrum { Rank, Spectrum }
 import ../rules/tuning { Blend, Tuning }
 import ./bench

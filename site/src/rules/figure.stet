@@ -1,7 +1,7 @@
 // A figure is all that it takes to make the sand fall into the same lines again.
 import json { Json }
 import ./plate { Plate }
-import ./tuning { Choice }
+import ./tuning { Choice, Tuning }
 
 pub data Figure { plate: Plate, choice: Choice }
 
@@ -15,4 +15,8 @@ pub Figure is Json {
 // This is No. 11, which curves handsomely on the first plate, and has a twin to blend with.
 pub fn Figure.first_on(take plate: Plate) -> Figure {
   Figure { plate, choice: Choice { chosen: 10 } }
+}
+
+pub fn Figure.of(tuning: Tuning) -> Figure {
+  Figure { plate: tuning.spectrum.plate, choice: tuning.choice() }
 }

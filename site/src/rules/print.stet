@@ -1,7 +1,9 @@
 // A print is a lasting copy of where the sand lay. Several can be taken on one sheet.
 import json { Json }
+import ./figure { Figure }
 import ./plate { Plate }
 import ./sand { Grain, Pigment }
+import ./tuning { Choice }
 
 pub const max_layers = 4
 const bytes_per_grain = 6
@@ -12,11 +14,13 @@ pub table Paper | label: Str {
   cream         | "Cream"
 }
 
-// The grains are packed, since as JSON they'd take six times the room.
-pub data Layer { plate: Plate, caption: Text, packed: List<u8> }
+// The grains are packed, since as JSON they'd take six times the room. A layer from before
+// figures were kept has no choice.
+pub data Layer { plate: Plate, choice: Choice? = none, caption: Text, packed: List<u8> }
 
-pub fn Layer.of(plate: Plate, caption: Str, grains: [Grain]) -> Layer {
+pub fn Layer.of(figure: Figure, caption: Str, grains: [Grain]) -> Layer {
   claim result.grain_count() == grains.size
+  claim identical(result.figure(), some(figure))
 
   var packed = List<u8>()
   for grain in grains {
@@ -26,8 +30,10 @@ pub fn Layer.of(plate: Plate, caption: Str, grains: [Grain]) -> Layer {
     packed.push(grain.weight)
   }
 
-  Layer { plate, caption, packed }
+  Layer { plate: figure.plate, choice: figure.choice, caption, packed }
 }
+
+pub fn Layer.figure(self) -> Figure? { Figure { plate: @plate, choice: try @choice } }
 
 pub fn Layer.grain_count(self) -> Int { @packed.size / bytes_per_grain }
 

@@ -1,7 +1,9 @@
 import ./grid
 
+fn drum() -> Figure { Figure.first_on(Plate()) }
+
 fn layer(count: Size) -> Layer {
-  Layer.of(Plate(), "No. {count}", List.filled(count, Grain {
+  Layer.of(drum(), "No. {count}", List.filled(count, Grain {
     x: 1,
     y: 2,
     pigment: :rose,
@@ -10,7 +12,7 @@ fn layer(count: Size) -> Layer {
 }
 
 test "every grain comes back from a saved print as it lay" (grains: List<Grain>) {
-  saved = json.encode(Print { number: 1, paper: :cream, layers: [Layer.of(Plate(), "", grains)] })
+  saved = json.encode(Print { number: 1, paper: :cream, layers: [Layer.of(drum(), "", grains)] })
   expect json.decode<Print>(saved).top_layer().grains() == grains
 }
 
@@ -32,8 +34,14 @@ test "a sheet holds from one layer to four" {
 
 test "a saved print isn't read if its plate's pins crowd each other" {
   pins: List<grid.Node> = [grid.Node { column: 30, row: 40 }, grid.Node { column: 50, row: 40 }]
-  layers: List<Layer> = [Layer.of(Plate(pins: pins), "", [])]
+  layers: List<Layer> = [Layer.of(Figure.first_on(Plate(pins: pins)), "", [])]
   saved = json.encode(Print { number: 1, paper: :cream, layers })
   expect json.try_decode<Print>(saved.replace(`"column":50`, `"column":34`)) is not none
   expect json.try_decode<Print>(saved.replace(`"column":50`, `"column":31`)) is none
+}
+
+test "a layer's choice comes back from a saved print" (choice: Choice) {
+  made = Figure { plate: Plate(), choice }
+  saved = json.encode(Print { number: 1, paper: :cream, layers: [Layer.of(made, "", [])] })
+  expect json.decode<Print>(saved).top_layer().figure() == made
 }

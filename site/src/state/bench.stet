@@ -49,6 +49,12 @@ pub fn end_turn() { @turning = none }
 // This is no step by itself.
 pub fn choose(choice: Choice) { @choice = choice }
 
+pub fn bring_back(figure: Figure) {
+  if figure == @current { return }
+  begin_step()
+  put_back(figure)
+}
+
 fn begin_step() {
   end_turn()
   @history.record(@current)

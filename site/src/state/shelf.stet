@@ -1,8 +1,8 @@
 // The prints that have been kept in this browser.
 import page
 import storage
+import ../rules/figure { Figure }
 import ../rules/print { Layer, Paper, Print }
-import ./bench
 import ./tray
 import ./tuner
 
@@ -26,7 +26,8 @@ pub live can_overprint = @can_print and (@newest?.has_room() else false)
 
 fn impression() -> Layer? {
   if not @can_print { return none }
-  Layer.of(bench.plate, try tuner.latest?.caption(), tray.pile.grains)
+  tuning = try tuner.latest
+  Layer.of(Figure.of(tuning), tuning.caption(), tray.pile.grains)
 }
 
 // A new print is on the same paper as the last.

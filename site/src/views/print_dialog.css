@@ -12,6 +12,7 @@
 .details :global(.segmented button) { flex: 1 }
 .layers { display: grid; gap: 0.5rem; margin: 0 0 0.5rem; padding: 0; list-style: none }
 .layers span { display: block }
+.reuse { display: flex; flex-wrap: wrap; gap: 0.3rem; margin: 0.25rem 0 }
 .afterthoughts { display: grid; padding-top: 0.5rem; border-top: 1px solid var(--border) }
 .afterthoughts button { justify-content: start }
 

@@ -22,12 +22,7 @@ pub view PrintDialog(id: Str, sheet: Print) {
           </button>
         </div>
         <ol class="layers">
-          for i, layer in sheet.layers key i {
-            <li>
-              "{layer.caption} "
-              <span class="hint">{layer.grain_count().with_noun("grain", "grains")}</span>
-            </li>
-          }
+          for i, layer in sheet.layers key i { <LayerRow layer={layer} position={i}/> }
         </ol>
         <Choices
           title="Paper"
@@ -46,6 +41,20 @@ pub view PrintDialog(id: Str, sheet: Print) {
   </dialog.Dialog>
 }
 
+view LayerRow(layer: Layer, position: Int) {
+  <li>
+    <p id="layer-{position}">
+      "{layer.caption} "
+      <span class="hint">{layer.grain_count().with_noun("grain", "grains")}</span>
+    </p>
+    <div class="reuse" role="group" aria-labelledby="layer-{position}">
+      <button class="small" on.click={reuse(layer)}>
+        if layer.choice is none { "Use this plate again" } else { "Use this figure again" }
+      </button>
+    </div>
+  </li>
+}
+
 view Afterthoughts(id: Str, sheet: Print) {
   if sheet.has_room() {
     <p class="hint">
@@ -58,15 +67,16 @@ view Afterthoughts(id: Str, sheet: Print) {
         <Icon name={icons.layers}/>"Remove the top layer"
       </button>
     }
-    <button class="ghost" on.click={reuse_plate(sheet)}>
-      <Icon name={icons.rotate_ccw}/>"Use this plate again"
-    </button>
     <button class="ghost" on.click={delete(id, sheet)}><Icon name={icons.trash_2}/>"Delete"</button>
   </div>
 }
 
-fn reuse_plate(sheet: Print) {
-  bench.change_to(sheet.top_layer().plate)
+fn reuse(layer: Layer) {
+  match layer.figure() {
+    some(figure) => bench.bring_back(figure)
+    none => bench.change_to(layer.plate)
+  }
+
   tray.knock()
   shelf.close()
 }

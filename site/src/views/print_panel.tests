@@ -1,5 +1,8 @@
 import test_tabs { BrowserTab, TestColor, css, wait }
-import ../visitor { arrive, click_plate, start_from, tally, wait_for_patterns }
+import ../visitor {
+  arrive, caption, click_plate, has_ringing_drum, is_on, ring_the_drum, start_from, tally, undo,
+  wait_for_patterns,
+}
 
 with test_tabs
 
@@ -13,7 +16,7 @@ fn has_saffron_near(tab: BrowserTab, x: F64, y: F64) -> Bool {
   [-0.2, -0.1, 0.0, 0.1, 0.2].any(step => print_color(tab, x + step, y + step).r > 150)
 }
 
-fn layers(tab: BrowserTab) -> List<Text> { tab.texts(css(".layers li")) }
+fn layers(tab: BrowserTab) -> List<Text> { tab.texts(css(".layers p")) }
 
 test "a print shows the sand where it lay, and leaves it on the plate" {
   set_time_limit(120s)
@@ -90,7 +93,7 @@ test "an overprint goes on the newest print, and can be taken off again" {
   expect layers(tab).size == 2
   press(tab, "Close")
   press(tab, "Open print 1")
-  press(tab, "Use this plate again")
+  press(tab, "Use this figure again")
   expect tab.attribute("Flower", "aria-pressed") == "true"
 }
 
@@ -215,4 +218,70 @@ test "whatever is done meanwhile, taking up every offer to put back loses no lay
   tab.reload()
   wait(500ms)
   expect patterns_on_shelf(tab) == made
+}
+
+fn in_layer(number: Int, button: Str) -> Text {
+  css(".layers li:nth-child({number}) button", text: button)
+}
+
+const fiddle_blend = "Nos. 6 + 7 · 426 and 431 Hz · 80% No. 7"
+
+// The Fiddle's blend in a pinch of jade, under the Drum's No. 6 in a pinch of rose.
+fn print_fiddle_and_drum(tab: BrowserTab) {
+  start_from(tab, "Fiddle")
+  for button in ["Tip it off", "Pattern 6", "Blend with No. 7", "Jade"] { tab.click(button) }
+  tab.type("Mix", "80")
+  click_plate(tab, 40.0, 20.0)
+  press(tab, "Keep a print")
+  tab.click("Close")
+  ring_the_drum(tab)
+  for button in ["Tip it off", "Rose"] { tab.click(button) }
+  click_plate(tab, 40.0, 20.0)
+  press(tab, "Overprint")
+  tab.reload()
+  wait(500ms)
+}
+
+test "each layer brings back its own figure, as one step if that changes anything" {
+  set_time_limit(120s)
+  tab = arrive()
+  print_fiddle_and_drum(tab)
+  press(tab, "Open print 1")
+  expect layers(tab) == ["{fiddle_blend} 300 grains", "No. 6 · 505 Hz 300 grains"]
+  expect not tab.is_visible("Use this plate again")
+  press(tab, in_layer(2, "Use this figure again"))
+  expect has_ringing_drum(tab) and tab.is_disabled("Undo")
+
+  press(tab, "Open print 1")
+  tab.press_in(in_layer(1, "Use this figure again"), "enter")
+  wait_for_patterns()
+  expect is_on(tab, "Fiddle") and caption(tab) == fiddle_blend and not tab.is_visible("Print 1")
+  (lying, spilled, poured) = tally(tab)
+  expect lying > 0 and spilled > 0 and poured == 32_000
+  undo(tab)
+  expect has_ringing_drum(tab) and tab.is_disabled("Undo")
+}
+
+// The page saved this before layers kept their figures. It's one grain on the Drum.
+const old_print = `{"number":1,"paper":"cream","layers":[{"plate":{"shape":{"sides":4,"corners":0,`
+  + `"petals":0,"twist":0,"waist":0,"stretch":0},"rim":"clamped","holes":[],"pins":[]},`
+  + `"caption":"Nos. 2 + 3 · 350 Hz","packed":"KAAoAAUH"}]}`
+
+test "an older layer keeps its caption, downloads, and offers only its plate" {
+  set_time_limit(120s)
+  tab = arrive()
+  tab.store_file("prints/old", old_print.bytes)
+  tab.reload()
+  wait(500ms)
+  tab.click("Tip it off")
+  click_plate(tab, 40.0, 20.0)
+  tab.click("Pattern 1")
+  press(tab, "Overprint")
+  expect layers(tab)[0] == "Nos. 2 + 3 · 350 Hz 1 grain"
+  expect tab.texts(css(".layers li:nth-child(1) button")) == ["Use this plate again"]
+  expect tab.is_visible(in_layer(2, "Use this figure again"))
+  press(tab, "Download")
+  expect tab.downloads().size == 1
+  press(tab, "Use this plate again")
+  expect is_on(tab, "Drum") and caption(tab) == "No. 1 · 220 Hz"
 }

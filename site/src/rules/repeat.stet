@@ -1,7 +1,7 @@
 // Repeats a hole or a pin across the plate. Symmetry makes the handsomest patterns, and the twins
 // that can be blended.
 import math { tau }
-import ./grid { Point }
+import ./grid { Node, Point }
 import ./outline { Sides }
 import ./plate { Mark }
 
@@ -24,11 +24,13 @@ fn Repeat.places(self, first: Point, sides: Sides) -> List<Point> {
   match self {
     :once => [first]
     :mirrored => [first, Point { ..first, x: grid.width - first.x }]
-    :all_round => List.filled_by(
-      sides,
-      i => grid.center + (first - grid.center).turned(tau * F64(i) / F64(sides)),
-    )
+    :all_round => List.filled_by(sides, i => carried_round(first, i, sides))
   }
+}
+
+// Links that have been sent rely on this to the last bit.
+fn carried_round(point: Point, turns: Int, sides: Sides) -> Point {
+  grid.center + (point - grid.center).turned(tau * F64(turns) / F64(sides))
 }
 
 fn is_crowded(marks: [Mark]) -> Bool {
@@ -37,4 +39,25 @@ fn is_crowded(marks: [Mark]) -> Bool {
   }
 
   false
+}
+
+// A hole that was repeated all round may lie between the nodes. This gives its place exactly, in a
+// few small numbers: the node that was pressed, and how many of the plate's sides it went round by.
+pub data Spot { pressed: Node, turns: Int, sides: Sides } where 0 <= turns < sides
+
+pub fn Spot.point(self) -> Point { carried_round(@pressed.point(), @turns, @sides) }
+
+// This is none if the punch can't put a hole there.
+pub fn Spot.of(point: Point) -> Spot? {
+  claim if result is some(spot) { identical(spot.point(), point) }
+
+  for sides in 3..=8 {
+    for turns in 0..sides {
+      spot = Spot { pressed: Node.nearest(carried_round(point, -turns, sides)), turns, sides }
+      found = spot.point()
+      if found.x.bits() == point.x.bits() and found.y.bits() == point.y.bits() { return spot }
+    }
+  }
+
+  none
 }

@@ -1,3 +1,5 @@
+import ./plate
+
 fn pin(column: grid.Line, row: grid.Line) -> Mark { :pin(grid.Node { column, row }) }
 
 expect Repeat.once.copies(pin(41, 20), 4) == [pin(41, 20)]
@@ -8,3 +10,17 @@ test "copies that would crowd each other become one" {
   expect Repeat.mirrored.copies(pin(41, 20), 4) == [pin(40, 20)]
   expect Repeat.all_round.copies(pin(42, 41), 6) == [pin(40, 40)]
 }
+
+test "every place where the punch can put a hole is a spot" {
+  set_time_limit(120s)
+  (repetition, sides, size) = (each(Repeat.all), each(3..=8), each(plate.HoleSize.all))
+  for index in 0..grid.node_count {
+    pressed = Mark.hole(plate.Hole { center: Node.at_index(index).point(), size })
+    for hole in repetition.copies(pressed, sides) {
+      expect Spot.of(hole.center())?.point() == hole.center()
+    }
+  }
+}
+
+expect Spot.of(Point { x: 47.5, y: 40.0 }) is none
+expect Spot.of(Point { x: 1.7e308, y: -1e160 }) is none

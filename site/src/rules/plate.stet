@@ -46,6 +46,12 @@ pub fn Plate.new(
   Plate { shape, rim, holes, pins }
 }
 
+// For a plate from outside. It's none if there are too many marks, or they crowd each other.
+pub fn Plate.checked(shape: Shape, rim: Rim, take holes: List<Hole>, take pins: List<Node>) -> Plate? {
+  if holes.size > max_holes or pins.size > max_pins or not are_spaced(holes, pins) { return none }
+  Plate { shape, rim, holes, pins }
+}
+
 // Whether no two of these marks crowd each other.
 fn are_spaced(holes: [Hole], pins: [Node]) -> Bool {
   are_holes_apart = every later, hole in holes {

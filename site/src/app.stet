@@ -5,6 +5,7 @@ import widgets/tooltips
 import ./rules/sand { Sand }
 import ./rules/shaking
 import ./state/bench
+import ./state/post
 import ./state/tray
 import ./views/pattern_panel { PatternPanel }
 import ./views/print_panel { PrintPanel }

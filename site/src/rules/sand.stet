@@ -6,6 +6,9 @@ import ./grid { Field, Point }
 // The most grains that the plate holds. More would bury the lines, and slow the page.
 pub const capacity = 80_000
 
+// How many grains the page opens with, and a link too.
+pub const opening_count = 32_000
+
 pub const stream_radius = 5.0
 
 // Saved prints name a pigment by its position here, so add any new one at the end.
@@ -153,4 +156,26 @@ pub fn sprinkling(surface: Field, count: Size, pigment: Pigment, edit dice: Dice
   }
 
   grains
+}
+
+// The sand that a link opens with, or with no colors the page itself.
+pub fn opening(surface: Field, colors: [Pigment], edit dice: Dice) -> List<Grain> {
+  used: List<Pigment> = if colors.is_empty() { [:saffron, :coral] } else { copy colors }
+  var grains = List<Grain>()
+  for i, color in used {
+    remainder = if i == 0 { opening_count % used.size } else { 0 }
+    grains.append(sprinkling(surface, opening_count / used.size + remainder, color, edit dice))
+  }
+
+  grains
+}
+
+// Each color once, in the order of its oldest grain.
+pub fn colors_of(grains: [Grain]) -> List<Pigment> {
+  var colors = List<Pigment>()
+  for grain in grains {
+    if not colors.has(grain.pigment) { colors.push(grain.pigment) }
+  }
+
+  colors
 }

@@ -34,3 +34,36 @@ test "a stream lands along the spout's path" {
   expect grains.all(it => (it.at().y - 30.0).abs() <= 5.0)
   expect 450 < grains.count(it => it.at().x < 40.0) < 550
 }
+
+// Each run of one color, with its length.
+fn runs(grains: [Grain]) -> List<(Pigment, Int)> {
+  var found = List<(Pigment, Int)>()
+  for it in grains {
+    if found.last()?.0 != it.pigment { found.push((it.pigment, 0)) }
+    found[found.size - 1].1 += 1
+  }
+
+  found
+}
+
+fn opening_runs(colors: [Pigment]) -> List<(Pigment, Int)> {
+  var dice = Dice(1)
+  runs(opening(left_of(40.0), colors, edit dice))
+}
+
+test "the opening sand is shared out in order, and the first color gets any remainder" {
+  expect opening_runs([:jade, :rose, :ivory])
+    == [(:jade, 10_668), (:rose, 10_666), (:ivory, 10_666)]
+  expect opening_runs([]) == [(:saffron, 16_000), (:coral, 16_000)]
+  expect opening_runs([:sky]) == [(:sky, 32_000)]
+  expect opening_runs(Pigment.all).map(run => run.1) == [5335, 5333, 5333, 5333, 5333, 5333]
+}
+
+test "colors go by their oldest grain that's still on the plate" {
+  var sand = Sand()
+  poured: List<(F64, Pigment)> = [(30.0, :jade), (5.0, :rose), (5.0, :jade), (30.0, :ivory)]
+  sand.pour(poured.map(((x, color)) => Grain(Point { x, y: 40.0 }, color, 0)), left_of(40.0))
+  expect colors_of(sand.grains) == [:jade, :rose, :ivory]
+  _ = sand.spill(left_of(20.0))
+  expect colors_of(sand.grains) == [:rose, :jade] and colors_of([]).is_empty()
+}

@@ -26,6 +26,9 @@ var history = History<Figure>.new()
 pub live can_undo = @history.can_undo()
 pub live can_redo = @history.can_redo()
 
+// What there was before the last step, if that brought a figure back.
+var before_comeback: (Figure, History<Figure>)? = none
+
 // The dial that's in the middle of a turn. The whole turn is one step to undo.
 var turning: Dial? = none
 
@@ -51,12 +54,21 @@ pub fn choose(choice: Choice) { @choice = choice }
 
 pub fn bring_back(figure: Figure) {
   if figure == @current { return }
+  before = (@current, @history)
   begin_step()
   put_back(figure)
+  @before_comeback = before
+}
+
+// A figure that came back without its blend may have changed nothing after all, and then it's no
+// step.
+pub fn drop_empty_step() {
+  if @before_comeback.take() is some((figure, history)) and figure == @current { @history = history }
 }
 
 fn begin_step() {
   end_turn()
+  @before_comeback = none
   @history.record(@current)
 }
 
@@ -75,6 +87,7 @@ pub fn step_forward() {
 fn put_back(figure: Figure) {
   @plate = figure.plate
   @choice = figure.choice
+  @before_comeback = none
   @comebacks += 1
 }
 

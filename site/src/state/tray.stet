@@ -64,11 +64,15 @@ fn drop(take grains: List<Grain>) {
   if not grains.is_empty() { @falls.push(Fall { grains }) }
 }
 
-// The page opens with sand already falling into place.
+pub fn start_afresh(colors: [Pigment]) {
+  @pile = Sand()
+  @falls = []
+  land(sand.opening(bench.surface, colors, edit @rolls))
+}
+
+// The page opens with sand already falling into place, unless a link has brought its own.
 task greet {
-  for color in [Pigment.saffron, Pigment.coral] {
-    land(sand.sprinkling(bench.surface, handful, color, edit @rolls))
-  }
+  if @pile.poured == 0 { start_afresh([]) }
 }
 
 task follow_pattern {

@@ -17,7 +17,11 @@ pub live heights = @latest?.heights()
 task solve {
   restart on bench.comebacks
 
-  if tune(await patterns()) is some(lost) { explain(lost) }
+  if tune(await patterns()) is some(lost) {
+    bench.drop_empty_step()
+    explain(lost)
+  }
+
   loop {
     await until not @is_current
     _ = tune(await patterns())

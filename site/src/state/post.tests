@@ -1,0 +1,124 @@
+import test_tabs { BrowserTab, open_blank_tab, wait }
+import ../rules/figure { Figure }
+import ../rules/link { forged }
+import ../rules/presets { Preset }
+import ../rules/sand { Pigment }
+import ../rules/tuning { Blend, Choice }
+import ../visitor {
+  arrive, caption, has_blended_square, has_ringing_drum, is_on, redo, ring_the_drum, start_from,
+  tally, undo, wait_for_patterns, warnings,
+}
+
+with test_tabs
+
+fn link_to(preset: Preset, choice: Choice, colors: List<Pigment> = []) -> Text {
+  fragment = Link { figure: Figure { plate: preset.plate(), choice }, colors }.fragment()
+  "/#{fragment else panic("it's a preset")}"
+}
+
+fn square_link() -> Text {
+  link_to(:square, Choice { chosen: 9, blend: Blend { partner: 10, share: 30, is_flipped: true } })
+}
+
+// A link is pasted into the address bar of a tab that has the page open, or else it loads the page.
+type Way = pasted | loaded
+
+fn follow(tab: BrowserTab, address: Str, way: Way = :pasted) {
+  if way == :loaded { tab.visit("/?elsewhere") }
+  tab.visit(address)
+  wait_for_patterns()
+}
+
+test "a link is one step to undo, and then leaves the address bar" {
+  set_time_limit(120s)
+  tab = arrive()
+  ring_the_drum(tab)
+  tab.click("Sprinkle all over")
+  follow(tab, square_link(), each(Way.all))
+  expect has_blended_square(tab) and tally(tab).2 == 32_000 and tab.address() == "/"
+  expect warnings(tab).is_empty()
+  undo(tab)
+  expect has_ringing_drum(tab)
+  redo(tab)
+  expect has_blended_square(tab)
+  tab.click("Pattern 4")
+  tab.reload()
+  wait_for_patterns()
+  expect is_on(tab, "Square") and caption(tab) == "No. 4 · 203 Hz"
+}
+
+test "a link to the figure that's there is no step, but its sand starts afresh each time" {
+  set_time_limit(120s)
+  tab = arrive()
+  for _ in 0..2 {
+    tab.click("Tip it off")
+    tab.visit(link_to(:flower, Choice { chosen: 10 }))
+    expect tally(tab) == (32_000, 0, 32_000) and tab.is_disabled("Undo")
+  }
+}
+
+test "a damaged link is refused, and the page goes on as it would have without it" {
+  set_time_limit(240s)
+  tab = arrive()
+  ring_the_drum(tab)
+  tab.reload()
+  tab.click("Tip it off")
+  whole = square_link()
+  for i, damaged in [
+    whole[..whole.size - 1],
+    whole[..5],
+    "{whole[..20]}%{whole[21..]}",
+    "/#F{whole[3..]}",
+    "/#{forged([40, 40, 41, 40])}",
+  ] {
+    follow(tab, damaged)
+    expect warnings(tab) == List.filled(i + 1, Text("That link is damaged, so it wasn't opened."))
+    expect has_ringing_drum(tab) and tab.is_disabled("Undo") and tab.address() == "/"
+    expect tally(tab) == (0, 32_000, 32_000)
+  }
+
+  follow(tab, whole[..whole.size - 1], :loaded)
+  expect warnings(tab).size == 1 and has_ringing_drum(tab) and tally(tab).2 == 32_000
+}
+
+test "an address that isn't a link is left alone, and a link leaves the rest of it" {
+  set_time_limit(120s)
+  tab = arrive()
+  follow(tab, "/?from=ada#top")
+  expect warnings(tab).is_empty() and tab.address() == "/?from=ada#top"
+  follow(tab, "/?from=ada{square_link()[1..]}")
+  expect has_blended_square(tab) and tab.address() == "/?from=ada"
+}
+
+test "a link's blend that isn't on offer is left out, and is no step if nothing else differs" {
+  set_time_limit(120s)
+  tab = arrive()
+  address = link_to(:square, Choice { chosen: 3, blend: Blend { partner: 4 } })
+  reason = "Nos. 4 and 5 don't match closely enough to blend, so No. 4 is shown alone."
+  follow(tab, address)
+  expect caption(tab) == "No. 4 · 203 Hz" and warnings(tab) == [reason] and tab.is_enabled("Undo")
+  tab.reload()
+  wait_for_patterns()
+  follow(tab, address, each(Way.all))
+  expect caption(tab) == "No. 4 · 203 Hz" and warnings(tab) == [reason] and tab.is_disabled("Undo")
+}
+
+test "a link can't blend a pattern with itself" {
+  set_time_limit(120s)
+  tab = arrive()
+  follow(tab, link_to(:drum, Choice { chosen: 5, blend: Blend { partner: 5 } }))
+  expect has_ringing_drum(tab)
+  expect warnings(tab) == ["A pattern can't blend with itself, so No. 6 is shown alone."]
+}
+
+test "a link closes the print that's open, and leaves it on the shelf" {
+  set_time_limit(120s)
+  tab = arrive()
+  tab.click("Keep a print")
+  wait(500ms)
+  expect tab.is_visible("Print 1")
+  follow(tab, square_link())
+  expect has_blended_square(tab)
+    and not tab.is_visible("Print 1")
+    and tab.is_enabled("Open print 1")
+}

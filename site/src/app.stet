@@ -17,6 +17,8 @@ import ./views/toolbar { Toolbar }
 // The solver spends its time in long loops over floats, which run faster as Wasm.
 const config = site.Config { wasm: ["site/src/algebra/lanczos"] }
 
+with post.Copier = post.BrowserCopier {}
+
 // Nothing but a shake or a knock moves the sand on the plate.
 claim never uses Sand.move_each except [tray.shake_by, shaking.rattle]
 

@@ -79,9 +79,7 @@ test "every control is in sight as the keyboard comes to it, from either side" {
   (width, height) = each((360, 740), (640, 400), (820, 600), (1280, 500))
   tab = arrive()
   tab.resize(width, height)
-  for (from, key, to) in [
-    ("Flower", "tab", "Keep a print"), ("Keep a print", "shift+tab", "Flower"),
-  ] {
+  for (from, key, to) in [("Flower", "tab", "Copy link"), ("Copy link", "shift+tab", "Flower")] {
     tab.focus(from)
     while not tab.is_focused(to) {
       tab.press(key)

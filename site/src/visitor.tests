@@ -2,10 +2,10 @@
 import test_tabs { BrowserTab, css, open_blank_tab, wait }
 
 // The sand moves as far at this frame rate as at a faster one, for a third of the work.
-pub fn arrive() -> BrowserTab {
-  tab = open_blank_tab()
+pub fn arrive(address: Str = "/", browser: Str = "tab") -> BrowserTab {
+  tab = open_blank_tab(browser: browser)
   tab.set_frame_rate(20)
-  tab.visit("/")
+  tab.visit(address)
   wait_for_patterns()
   tab
 }
@@ -101,4 +101,21 @@ pub fn redo(tab: BrowserTab) {
 // Each toast ends with the button that dismisses it.
 pub fn warnings(tab: BrowserTab) -> List<Text> {
   tab.texts(css("[data-kind=warning]")).map(text => text.replace(" ×", ""))
+}
+
+// A test gives each browser a host of its own, so a link is opened by the rest of it.
+pub fn path_of(link: Str) -> Text {
+  ["http:" | "https:", "", _, path] = link.split('/').list() else panic("{link} isn't a whole link")
+  "/{path}"
+}
+
+// Opens a link in a browser that has never seen the page.
+pub fn open_elsewhere(link: Str, browser: Str = "friend") -> BrowserTab {
+  arrive(address: path_of(link), browser: browser)
+}
+
+pub fn copy_link(tab: BrowserTab, button: Str = "Copy link") -> Text {
+  tab.click(button)
+  wait(10ms)
+  tab.copied() else panic("nothing was copied")
 }

@@ -7,7 +7,7 @@ import ./repeat { Repeat }
 fn written(link: Link) -> Text { link.fragment() else panic("a visitor could make it") }
 
 // Presses at random with every kind of repeat, on plates of every number of sides, until it's full.
-pub fn fullest_link(seed: Int) -> Link {
+fn fullest_link(seed: Int) -> Link {
   var rng = random.new(seed), made = Plate(rim: :free)
   for _ in 0..20_000 {
     if made.marks().size == 32 { break }

@@ -47,7 +47,12 @@ pub fn Plate.new(
 }
 
 // For a plate from outside. It's none if there are too many marks, or they crowd each other.
-pub fn Plate.checked(shape: Shape, rim: Rim, take holes: List<Hole>, take pins: List<Node>) -> Plate? {
+pub fn Plate.checked(
+  shape: Shape,
+  rim: Rim,
+  take holes: List<Hole>,
+  take pins: List<Node>,
+) -> Plate? {
   if holes.size > max_holes or pins.size > max_pins or not are_spaced(holes, pins) { return none }
   Plate { shape, rim, holes, pins }
 }

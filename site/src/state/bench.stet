@@ -63,7 +63,9 @@ pub fn bring_back(figure: Figure) {
 // A figure that came back without its blend may have changed nothing after all, and then it's no
 // step.
 pub fn drop_empty_step() {
-  if @before_comeback.take() is some((figure, history)) and figure == @current { @history = history }
+  if @before_comeback.take() is some((figure, history)) and figure == @current {
+    @history = history
+  }
 }
 
 fn begin_step() {

@@ -1,12 +1,14 @@
-import test_tabs { BrowserTab, open_blank_tab, wait }
+import json
+import test_tabs { BrowserTab, css, wait }
 import ../rules/figure { Figure }
 import ../rules/link { forged }
 import ../rules/presets { Preset }
 import ../rules/sand { Pigment }
 import ../rules/tuning { Blend, Choice }
 import ../visitor {
-  arrive, caption, has_blended_square, has_ringing_drum, is_on, redo, ring_the_drum, start_from,
-  tally, undo, wait_for_patterns, warnings,
+  arrive, blend_the_square, caption, click_plate, frequencies, open_elsewhere, path_of,
+  has_blended_square, has_ringing_drum, is_on, redo, ring_the_drum, start_from, tally, undo,
+  wait_for_patterns, warnings,
 }
 
 with test_tabs
@@ -121,4 +123,95 @@ test "a link closes the print that's open, and leaves it on the shelf" {
   expect has_blended_square(tab)
     and not tab.is_visible("Print 1")
     and tab.is_enabled("Open print 1")
+}
+
+fn held_by(address: Str) -> Link {
+  Link.read(address.cut('#').1 else panic("{address}")) else panic("{address}")
+}
+
+test "a copied link shows the same figure in a browser that has never seen the page" {
+  set_time_limit(120s)
+  tab = arrive()
+  tab.click("Drum")
+  expect tab.is_disabled("Copy link")
+  blend_the_square(tab)
+  address = visitor.copy_link(tab)
+  expect tab.is_visible("Link copied") and tab.address() == "/"
+  friend = open_elsewhere(address)
+  expect has_blended_square(friend) and friend.address() == "/"
+}
+
+test "a link has the colors on the plate, and opens with them in that order" {
+  set_time_limit(120s)
+  tab = arrive()
+  start_from(tab, "Drum")
+  tab.click("Tip it off")
+  bare = visitor.copy_link(tab)
+  for jar in ["Jade", "Rose", "Jade", "Ivory"] {
+    tab.click(jar)
+    tab.click("Sprinkle all over")
+  }
+
+  wait(500ms)
+  colorful = visitor.copy_link(tab)
+  expect held_by(bare).colors.is_empty() and held_by(colorful).colors == [:jade, :rose, :ivory]
+  friend = open_elsewhere(colorful)
+  expect tally(friend).2 == 32_000 and held_by(visitor.copy_link(friend)) == held_by(colorful)
+  follow(friend, path_of(bare))
+  wait(500ms)
+  expect held_by(visitor.copy_link(friend)).colors == [:saffron, :coral]
+}
+
+// Sixteen holes of mixed sizes, fifteen of them repeated round five sides, and sixteen pins.
+fn fill_the_drum(tab: BrowserTab) {
+  start_from(tab, "Drum")
+  for button in ["Tip it off", "Punch", "All round", "Small"] { tab.click(button) }
+  tab.type("Sides", "5")
+  for y in [28.0, 10.0] { click_plate(tab, 40.0, y) }
+  tab.click("Medium")
+  for y in [61.0, 40.0] { click_plate(tab, 40.0, y) }
+  tab.type("Sides", "8")
+  tab.click("Pin")
+  for (x, y) in [(40.0, 4.0), (54.0, 7.0)] { click_plate(tab, x, y) }
+}
+
+test "a full plate's link has every mark where it was, dashed or not" {
+  set_time_limit(240s)
+  tab = arrive()
+  fill_the_drum(tab)
+  wait_for_patterns()
+  unpinched = frequencies(tab)
+  tab.type("Waist", "60")
+  for pigment in Pigment.all {
+    tab.click(pigment.label)
+    click_plate(tab, 40.0, 34.0)
+  }
+
+  wait_for_patterns()
+  address = visitor.copy_link(tab)
+  Link { figure, colors } = held_by(address)
+  expect figure.plate.holes.size == 16 and figure.plate.pins.size == 16 and colors == Pigment.all
+  expect address.size - address.cut('#').0.size <= 300
+
+  // The browser and this test have to agree on each hole's place, to the last bit.
+  saved = tab.stored(:local, "plate") else panic("it's saved")
+  expect json.decode_saved<Figure>(saved) == figure
+
+  friend = open_elsewhere(address)
+  dashed = tab.count(css(".stranded"))
+  expect friend.stored(:local, "plate") == saved and frequencies(friend) == frequencies(tab)
+  expect dashed > 0 and friend.count(css(".stranded")) == dashed
+  friend.type("Waist", "0")
+  wait_for_patterns()
+  expect friend.count(css(".stranded")) == 0 and frequencies(friend) == unpinched
+}
+
+test "a plate that was edited by hand gets no link that would open as another" {
+  set_time_limit(120s)
+  tab = test_tabs.open_blank_tab()
+  tab.store(:local, "plate", `{"holes":[{"center":{"x":47.5,"y":40},"size":"large"}]}`)
+  tab.visit("/")
+  wait_for_patterns()
+  tab.click("Copy link")
+  expect tab.copied() is none and warnings(tab) == ["This plate has a hole that no link can hold."]
 }

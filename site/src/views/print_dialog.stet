@@ -5,6 +5,7 @@ import widgets/dialog
 import widgets/toasts
 import ../rules/print { Layer, Paper, Print }
 import ../state/bench
+import ../state/post
 import ../state/shelf
 import ../state/tray
 import ./choices { Choices }
@@ -51,6 +52,11 @@ view LayerRow(layer: Layer, position: Int) {
       <button class="small" on.click={reuse(layer)}>
         if layer.choice is none { "Use this plate again" } else { "Use this figure again" }
       </button>
+      if layer.figure() is some(figure) {
+        <button class="small" on.click={await post.copy_link(figure, layer.grains())}>
+          "Copy link"
+        </button>
+      }
     </div>
   </li>
 }

@@ -1,7 +1,12 @@
-// The buttons that take a print, and the shelf of those that have been kept.
+// The buttons that take a print or copy a link, and the shelf of prints.
 import icons { Icon }
+import ../rules/figure { Figure }
 import ../rules/print
+import ../state/post
 import ../state/shelf
+import ../state/tray
+import ../state/tuner
+import ./link_dialog { LinkDialog }
 import ./print_canvas { PrintCanvas }
 import ./print_dialog { PrintDialog }
 
@@ -20,6 +25,9 @@ pub view PrintPanel() {
         <Icon name={icons.layers}/>"Overprint"
       </button>
     </div>
+    <button disabled={not tuner.is_current} on.click={await copy_link()}>
+      <Icon name={icons.link}/>"Copy link"
+    </button>
     if shelf.ids.is_empty() {
       <p class="hint">"Your prints will stand here, and stay in this browser."</p>
     } else {
@@ -31,6 +39,12 @@ pub view PrintPanel() {
   if shelf.open_id is some(id) and shelf.prints.get(id) is some(sheet) {
     <PrintDialog id={id} sheet={sheet}/>
   }
+  if post.uncopied is some(address) { <LinkDialog address={address}/> }
+}
+
+fn copy_link() {
+  tuning = tuner.latest else return
+  await post.copy_link(Figure.of(tuning), tray.pile.grains)
 }
 
 view Miniature(id: Str) {

@@ -1,7 +1,8 @@
 import test_tabs { BrowserTab, TestColor, css, wait }
+import ../rules/link { Link }
 import ../visitor {
-  arrive, caption, click_plate, has_ringing_drum, is_on, ring_the_drum, start_from, tally, undo,
-  wait_for_patterns,
+  open_elsewhere, arrive, caption, click_plate, has_ringing_drum, is_on, ring_the_drum, start_from,
+  tally, undo, wait_for_patterns,
 }
 
 with test_tabs
@@ -260,6 +261,19 @@ test "each layer brings back its own figure, as one step if that changes anythin
   expect lying > 0 and spilled > 0 and poured == 32_000
   undo(tab)
   expect has_ringing_drum(tab) and tab.is_disabled("Undo")
+}
+
+test "each layer's link has that layer's figure and colors" {
+  set_time_limit(120s)
+  tab = arrive()
+  print_fiddle_and_drum(tab)
+  press(tab, "Open print 1")
+  links = [1, 2].map(number => visitor.copy_link(tab, button: in_layer(number, "Copy link")))
+  expect tab.is_visible("Print 1")
+  expect links.map(it => Link.read(it.cut('#').1 else "")?.colors else []) == [[:jade], [:rose]]
+  friend = open_elsewhere(links[0])
+  expect is_on(friend, "Fiddle") and caption(friend) == fiddle_blend
+  expect has_ringing_drum(open_elsewhere(links[1], browser: "another"))
 }
 
 // The page saved this before layers kept their figures. It's one grain on the Drum.

@@ -9,7 +9,7 @@ import ./outline { Percent, Shape, Sides, SignedPercent }
 import ./plate { Hole, HoleSize, Plate, Rim }
 import ./repeat { Spot }
 import ./sand { Pigment }
-import ./seal { seal, unseal }
+import ./seal { seal, shows_change, unseal }
 import ./spectrum { Rank }
 import ./tuning { Blend, Choice }
 
@@ -22,10 +22,30 @@ pub data Link { figure: Figure, colors: List<Pigment> } where colors.size <= Pig
 
 // This is none only if a hole isn't where the punch could have put it, as in a saved plate that was
 // edited by hand.
-pub fn Link.fragment(self) -> Text? { marker + seal(try @pack()) }
+pub fn Link.fragment(self) -> Text? {
+  claim (result is none) == @figure.plate.holes.any(hole => Spot.of(hole.center) is none)
+  claim if result is some(text) { identical(Link.read(text), some(self)) }
+
+  // The # is one more.
+  claim if result is some(text) { text.size < 300 }
+
+  marker + seal(try @pack())
+}
 
 // This is none if the link is damaged.
 pub fn Link.read(fragment: Str) -> Link? { unpack(try unseal(try fragment.strip_prefix(marker))) }
+
+// A link with any one byte changed is refused, and never opens as some other figure.
+pub proof fn refuses_change(fragment: Str, changed: Str, at: Int) {
+  require Link.read(fragment) is not none and 0 <= at < fragment.size
+  require changed.size == fragment.size and changed[at] != fragment[at]
+  require changed.bytes == fragment.bytes.with_item_at(at, changed[at])
+  claim is_link(changed) and Link.read(changed) is none
+
+  if at >= marker.size {
+    shows_change(fragment.bytes[marker.size..], changed.bytes[marker.size..], at - marker.size)
+  }
+}
 
 // Whether this was meant as a link, though it may be cut short or changed even within its marker.
 pub fn is_link(fragment: Str) -> Bool {
@@ -37,13 +57,14 @@ pub fn is_link(fragment: Str) -> Bool {
 }
 
 fn Link.pack(self) -> List<u8>? {
+  claim (result is none) == @figure.plate.holes.any(hole => Spot.of(hole.center) is none)
+  claim if result is some(bytes) { identical(unpack(bytes), some(self)) and bytes.size <= 132 }
+
   Figure { plate, choice } = @figure
-  var bytes = concat([pack_shape(plate.shape), [u8(Int(plate.rim))], pack_choice(choice)])
-  bytes.extend([u8(@colors.size), u8(plate.pins.size), u8(plate.holes.size)])
-  for color in @colors { bytes.push(u8(Int(color))) }
-  for pin in plate.pins { bytes.extend(pack_node(pin)) }
-  for hole in plate.holes { bytes.extend(try pack_hole(hole)) }
-  bytes
+  counts = [u8(@colors.size), u8(plate.pins.size), u8(plate.holes.size)]
+  head = concat([pack_shape(plate.shape), [u8(Int(plate.rim))], pack_choice(choice), counts])
+  (colors, pins, holes) = (pack_colors(@colors), pack_pins(plate.pins), try pack_holes(plate.holes))
+  concat([head, colors, pins, holes])
 }
 
 fn unpack(bytes: [u8]) -> Link? {
@@ -52,12 +73,65 @@ fn unpack(bytes: [u8]) -> Link? {
   holes_at = pins_at + bytes_per_pin * Int(bytes[12])
   if bytes.size != holes_at + bytes_per_hole * Int(bytes[13]) { return none }
 
-  var colors = List<Pigment>(), pins = List<Node>(), holes = List<Hole>()
-  for at in head_size..pins_at { colors.push(try Pigment.all.get(bytes[at])) }
-  for at in pins_at..holes_at by bytes_per_pin { pins.push(try unpack_node(bytes[at..])) }
-  for at in holes_at..bytes.size by bytes_per_hole { holes.push(try unpack_hole(bytes[at..])) }
-  plate = try Plate.checked(try unpack_shape(bytes), try Rim.all.get(bytes[6]), holes, pins)
-  Link { figure: Figure { plate, choice: try unpack_choice(bytes[7..]) }, colors }
+  (shape, rim) = (try unpack_shape(bytes[..6]), try Rim.all.get(bytes[6]))
+  choice = try unpack_choice(bytes[7..11])
+  colors = try unpack_all(bytes[head_size..pins_at], 1, unpack_color)
+  pins = try unpack_all(bytes[pins_at..holes_at], bytes_per_pin, unpack_node)
+  holes = try unpack_all(bytes[holes_at..], bytes_per_hole, unpack_hole)
+  Link { figure: Figure { plate: try Plate.checked(shape, rim, holes, pins), choice }, colors }
+}
+
+// Reads items that each take `size` bytes. It's none if any of them is.
+fn unpack_all<T>(bytes: [u8], size: Int, unpack_one: pure fn([u8]) -> T?) -> List<T>? {
+  require size > 0
+  claim (result is none)
+    == any i in 0..bytes.size / size { unpack_one(part(bytes, size, i)) is none }
+  claim if result is some(items) {
+    items.size == bytes.size / size
+      and every i, item in items { identical(unpack_one(part(bytes, size, i)), some(item)) }
+  }
+
+  var items = List<T>()
+  for i in 0..bytes.size / size {
+    invariant every earlier in 0..i { unpack_one(part(bytes, size, earlier)) is not none }
+
+    items.push(try unpack_one(part(bytes, size, i)))
+  }
+
+  items
+}
+
+fn part(bytes: [u8], size: Int, index: Int) -> [u8] { bytes[size * index..size * index + size] }
+
+fn pack_colors(colors: [Pigment]) -> List<u8> {
+  claim result.size == colors.size
+  claim every i, color in colors { unpack_color(part(result, 1, i)) == color }
+
+  colors.map(color => u8(Int(color)))
+}
+
+fn unpack_color(bytes: [u8]) -> Pigment? { try Pigment.all.get(bytes[0]) }
+
+fn pack_pins(pins: [Node]) -> List<u8> {
+  claim result.size == bytes_per_pin * pins.size
+  claim every i, pin in pins { unpack_node(part(result, bytes_per_pin, i)) == pin }
+
+  var bytes = List<u8>()
+  for pin in pins { bytes.extend(pack_node(pin)) }
+  bytes
+}
+
+fn pack_holes(holes: [Hole]) -> List<u8>? {
+  claim (result is none) == holes.any(hole => Spot.of(hole.center) is none)
+  claim if result is some(bytes) {
+    bytes.size == bytes_per_hole * holes.size and every i, hole in holes {
+      identical(unpack_hole(part(bytes, bytes_per_hole, i)), some(hole))
+    }
+  }
+
+  var bytes = List<u8>()
+  for hole in holes { bytes.extend(try pack_hole(hole)) }
+  bytes
 }
 
 fn pack_shape(shape: Shape) -> [u8; 6] {
@@ -100,6 +174,9 @@ fn unpack_node(bytes: [u8]) -> Node? {
 
 // As floats, sixteen holes' centers would be too long for a link, and rounded they could crowd.
 fn pack_hole(hole: Hole) -> [u8; 5]? {
+  claim (result is none) == (Spot.of(hole.center) is none)
+  claim if result is some(bytes) { identical(unpack_hole(bytes), some(hole)) }
+
   Spot { pressed, turns, sides } = try Spot.of(hole.center)
   [u8(pressed.column), u8(pressed.row), u8(turns), u8(sides), u8(Int(hole.size))]
 }

@@ -38,7 +38,7 @@ test "the fullest plates fit in a link, and come back to the last bit" {
   expect "#{written(link)}".size <= 300 and Link.read(written(link)) == link
 }
 
-test "any figure that a visitor makes comes back from its link" (
+test "any figure that a visitor makes comes back from its link, and not from a part of it" (
   shape: Shape,
   rim: Rim,
   presses: List<(Node, HoleSize?, Repeat, Sides)>,
@@ -62,7 +62,9 @@ test "any figure that a visitor makes comes back from its link" (
 
   made.shape = shape
   link = Link { figure: Figure { plate: made, choice }, colors: colors[..min(colors.size, 6)] }
-  expect Link.read(written(link)) == link
+  text = written(link)
+  expect Link.read(text) == link
+  for size in 1..text.size { expect is_refused(text[..size]) }
 }
 
 fn square_link() -> Link {

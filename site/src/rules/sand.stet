@@ -149,6 +149,9 @@ pub fn stream(
 
 // Grains that are spread evenly over the plate.
 pub fn sprinkling(surface: Field, count: Size, pigment: Pigment, edit dice: Dice) -> List<Grain> {
+  claim result.size == count
+  claim every grain in result { grain.is_on(surface) and grain.pigment == pigment }
+
   var grains = List<Grain>()
   while grains.size < count {
     grain = Grain(Point { x: dice.roll(), y: dice.roll() } * grid.width, pigment, dice.byte())
@@ -160,9 +163,25 @@ pub fn sprinkling(surface: Field, count: Size, pigment: Pigment, edit dice: Dice
 
 // The sand that a link opens with, or with no colors the page itself.
 pub fn opening(surface: Field, colors: [Pigment], edit dice: Dice) -> List<Grain> {
+  require colors.size <= Pigment.all.size
+  claim result.size == 32_000 and every grain in result { grain.is_on(surface) }
+
+  // The colors follow each other in equal shares, and the remainder goes to the first.
+  claim if colors.is_empty() {
+    every i, grain in result {
+      grain.pigment == if i < 16_000 { :saffron } else { :coral }
+    }
+  } else {
+    every i, grain in result { grain.pigment == colors[turn_of(i, colors.size)] }
+  }
+
   used: List<Pigment> = if colors.is_empty() { [:saffron, :coral] } else { copy colors }
   var grains = List<Grain>()
   for i, color in used {
+    invariant grains.size
+      == i * (opening_count / used.size) + if i == 0 { 0 } else { opening_count % used.size }
+    invariant every at, grain in grains { grain.pigment == used[turn_of(at, used.size)] }
+
     remainder = if i == 0 { opening_count % used.size } else { 0 }
     grains.append(sprinkling(surface, opening_count / used.size + remainder, color, edit dice))
   }
@@ -170,12 +189,30 @@ pub fn opening(surface: Field, colors: [Pigment], edit dice: Dice) -> List<Grain
   grains
 }
 
+spec fn turn_of(grain: Int, color_count: Int) -> Int {
+  max(grain - 32_000 % color_count, 0) / (32_000 / color_count)
+}
+
 // Each color once, in the order of its oldest grain.
 pub fn colors_of(grains: [Grain]) -> List<Pigment> {
+  claim every color: Pigment {
+    result.has(color) == grains.any(grain => grain.pigment == color)
+  }
+
+  claim every later in 0..result.size {
+    every earlier in 0..later {
+      oldest(grains, result[earlier]) < oldest(grains, result[later])
+    }
+  }
+
   var colors = List<Pigment>()
   for grain in grains {
     if not colors.has(grain.pigment) { colors.push(grain.pigment) }
   }
 
   colors
+}
+
+spec fn oldest(grains: [Grain], color: Pigment) -> Int {
+  grains.find_where(grain => grain.pigment == color) else grains.size
 }

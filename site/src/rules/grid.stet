@@ -19,6 +19,26 @@ pub fn Point.turned(self, angle: F64) -> Point {
   Point { x: @x * angle.cos() - @y * angle.sin(), y: @x * angle.sin() + @y * angle.cos() }
 }
 
+// A distance in whole cells.
+pub data Shift { right: Int = 0, down: Int = 0 }
+
+pub fn Shift.between(from: Point, to: Point) -> Shift {
+  Shift { right: whole_cells(to.x - from.x), down: whole_cells(to.y - from.y) }
+}
+
+fn whole_cells(length: F64) -> Int { length.round().to_int() else panic("it's near the grid") }
+
+// A float loses its last bits as it grows, so where a point ended up would depend on the way that
+// it went. Rounding it first, to 2^-40 of a cell, makes every sum exact. Links that have been sent
+// rely on this to the last bit.
+pub fn Point.shifted(self, shift: Shift) -> Point {
+  Point { x: rounded(@x) + F64(shift.right), y: rounded(@y) + F64(shift.down) }
+}
+
+const parts_per_cell = F64(1 << 40)
+
+fn rounded(length: F64) -> F64 { (length * parts_per_cell).round() / parts_per_cell }
+
 pub type Line = Int where 0 <= it <= cells
 
 // A crossing of two of the grid's lines.

@@ -1,6 +1,6 @@
 // The plate that a visitor designs: its shape, its rim, its holes and its pins.
 import json { Json }
-import ./grid { Field, Node, Point }
+import ./grid { Field, Node, Point, Shift }
 import ./outline { Outline, Shape }
 
 pub const max_holes = 16
@@ -94,6 +94,14 @@ pub fn Mark.moved_to(self, center: Point) -> Mark {
   }
 }
 
+// This is none if a pin would leave the grid.
+pub fn Mark.shifted(self, shift: Shift) -> Mark? {
+  match self {
+    :hole(hole) => Mark.hole(Hole { ..hole, center: hole.center.shifted(shift) })
+    :pin(node) => Mark.pin(try node.moved(shift.right, shift.down))
+  }
+}
+
 // A mark that the dials have left outside stays in the design, and counts again once it fits.
 pub fn Mark.fits(self, outline: Outline) -> Bool {
   depth = outline.depth(@center())
@@ -170,6 +178,33 @@ pub fn Plate.add(edit self, mark: Mark) -> Refusal? {
   }
 
   none
+}
+
+// Moves one of the plate's marks, or says why it can't.
+pub fn Plate.move(edit self, mark: Mark, shift: Shift) -> Refusal? {
+  if shift == Shift {} { return none }
+  moved = mark.shifted(shift) else return :off_plate
+  if not moved.fits(@shape.outline()) { return :off_plate }
+
+  var holes = @holes, pins = @pins
+  match moved {
+    :hole(hole) => holes[@position(mark)] = hole
+    :pin(node) => pins[@position(mark)] = node
+  }
+
+  if not are_spaced(holes, pins) { return :crowded }
+  self = Plate { ..self, holes, pins }
+  none
+}
+
+// Where one of the plate's marks comes among those of its kind.
+fn Plate.position(self, mark: Mark) -> Int {
+  found = match mark {
+    :hole(hole) => @holes.find(hole)
+    :pin(node) => @pins.find(node)
+  }
+
+  found else panic("the mark is on the plate")
 }
 
 // The mark whose edge is nearest to the point, if that's within a fingertip of it.

@@ -1,3 +1,5 @@
+import random
+
 fn hole(x: F64, y: F64) -> Mark { :hole(Hole { center: Point { x, y }, size: :medium }) }
 fn pin(column: grid.Line, row: grid.Line) -> Mark { :pin(Node { column, row }) }
 
@@ -115,5 +117,57 @@ test "the surface is the distance to the nearest edge, and a closed hole leaves 
     from_rim = 37.0 - (point.x - 40.0).hypot(point.y - 40.0)
     from_hole = (point.x - 30.0).hypot(point.y - 45.0) - 8.0
     expect surface.values[index].is_near(min(from_rim, from_hole), 0.01)
+  }
+}
+
+test "a mark isn't in its own way, but the others and the rim are" {
+  var plate = Plate {}
+  for mark in [hole(40.0, 40.0), hole(20.0, 40.0), pin(40, 20)] { expect plate.add(mark) is none }
+  expect plate.move(hole(40.0, 40.0), Shift { right: 1 }) is none
+  expect plate.move(pin(40, 20), Shift { down: -1 }) is none
+  expect plate.move(hole(41.0, 40.0), Shift { right: -11 }) == :crowded
+  expect plate.move(hole(20.0, 40.0), Shift { right: 21 }) == :crowded
+  expect plate.move(pin(40, 19), Shift { down: 21 }) == :crowded
+  expect plate.move(hole(41.0, 40.0), Shift { right: 31 }) == :off_plate
+  expect plate.move(pin(40, 19), Shift { down: each(-17, -20, -5000) }) == :off_plate
+  expect plate.marks() == [hole(41.0, 40.0), hole(20.0, 40.0), pin(40, 19)]
+}
+
+test "a mark that goes nowhere is left exactly as it was, even if it doesn't fit" {
+  before = Plate(holes: [large_hole(76.1, 40.3)])
+  var plate = copy before
+  expect plate.move(before.marks()[0], Shift {}) is none and plate == before
+}
+
+// Sixteen holes, and sixteen pins along the bottom.
+fn full_plate() -> Plate {
+  var plate = Plate { shape: Shape { corners: 100 } }
+  for i in 0..16 {
+    center = Point { x: F64(10 + 15 * (i % 4)) + 0.25, y: F64(10 + 15 * (i / 4)) }
+    expect plate.add(:hole(Hole { center, size: if i % 3 == 0 { :medium } else { :small } }))
+      is none
+    expect plate.add(pin(5 + 4 * i, 70)) is none
+  }
+
+  plate
+}
+
+test "a move on a full plate is like taking the mark out and putting in a new one" (
+  shape: Shape,
+  rim: Rim,
+  seed: u32,
+) {
+  var plate = Plate { ..full_plate(), shape, rim }, rng = random.new(seed)
+  for _ in 0..40 {
+    (which, right, down) = (rng.below(32), rng.below(41) - 20, rng.below(41) - 20)
+    var expected = plate.marks(), without = copy plate
+    mark = copy expected[which]
+    fresh = mark.moved_to(mark.center() + Point { x: F64(right), y: F64(down) })
+    without.remove(mark)
+    refusal = if right == 0 and down == 0 { none } else { without.refusal(fresh) }
+    if refusal is none { expected[which] = fresh }
+
+    expect plate.move(mark, Shift { right, down }) == refusal
+    expect plate.marks() == expected and plate.shape == shape and plate.rim == rim
   }
 }

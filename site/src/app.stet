@@ -5,6 +5,7 @@ import widgets/tooltips
 import ./rules/sand { Sand }
 import ./rules/shaking
 import ./state/bench
+import ./state/hand
 import ./state/post
 import ./state/tray
 import ./views/pattern_panel { PatternPanel }
@@ -32,6 +33,9 @@ const commands = [
 var listener = shortcuts.Listener()
 
 fn press(event: KeyEvent) {
+  // A finger can carry a mark while the focus is anywhere.
+  if event.key == "Escape" { hand.call_off() }
+
   shortcut = @listener.press(event, commands) else return
   match shortcut {
     :undo => bench.step_back()

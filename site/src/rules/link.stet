@@ -1,13 +1,14 @@
 // A link carries a figure and the colors of its sand, after the # of the page's address.
 //
 // Each number takes a byte. The head has the six dials, the rim, the choice, and how many colors,
-// pins and holes follow it. Links that have been sent rely on all of this, so a new layout needs a
-// new marker.
+// pins and holes follow it. Each hole takes two more bytes if any of them needs a shift, which the
+// link's length shows. Links that have been sent rely on all of this, so a layout that gives their
+// bytes another meaning needs a new marker.
 import ./figure { Figure }
-import ./grid { Line, Node }
+import ./grid { Line, Node, Shift }
 import ./outline { Percent, Shape, Sides, SignedPercent }
 import ./plate { Hole, HoleSize, Plate, Rim }
-import ./repeat { Spot }
+import ./repeat { ShortShift, Spot }
 import ./sand { Pigment }
 import ./seal { seal, shows_change, unseal }
 import ./spectrum { Rank }
@@ -17,11 +18,12 @@ const marker = "figure="
 const head_size = 14
 const bytes_per_pin = 2
 const bytes_per_hole = 5
+const bytes_per_shifted_hole = 7
 
 pub data Link { figure: Figure, colors: List<Pigment> } where colors.size <= Pigment.all.size
 
-// This is none only if a hole isn't where the punch could have put it, as in a saved plate that was
-// edited by hand.
+// This is none only if a hole isn't where a punch and moves could have put it, as in a saved plate
+// that was edited by hand.
 pub fn Link.fragment(self) -> Text? {
   claim (result is none) == @figure.plate.holes.any(hole => Spot.of(hole.center) is none)
   claim if result is some(text) { identical(Link.read(text), some(self)) }
@@ -58,7 +60,7 @@ pub fn is_link(fragment: Str) -> Bool {
 
 fn Link.pack(self) -> List<u8>? {
   claim (result is none) == @figure.plate.holes.any(hole => Spot.of(hole.center) is none)
-  claim if result is some(bytes) { identical(unpack(bytes), some(self)) and bytes.size <= 132 }
+  claim if result is some(bytes) { identical(unpack(bytes), some(self)) and bytes.size <= 164 }
 
   Figure { plate, choice } = @figure
   counts = [u8(@colors.size), u8(plate.pins.size), u8(plate.holes.size)]
@@ -71,13 +73,13 @@ fn unpack(bytes: [u8]) -> Link? {
   if bytes.size < head_size or bytes[11] > Pigment.all.size { return none }
   pins_at = head_size + Int(bytes[11])
   holes_at = pins_at + bytes_per_pin * Int(bytes[12])
-  if bytes.size != holes_at + bytes_per_hole * Int(bytes[13]) { return none }
+  if bytes.size < holes_at { return none }
 
   (shape, rim) = (try unpack_shape(bytes[..6]), try Rim.all.get(bytes[6]))
   choice = try unpack_choice(bytes[7..11])
   colors = try unpack_all(bytes[head_size..pins_at], 1, unpack_color)
   pins = try unpack_all(bytes[pins_at..holes_at], bytes_per_pin, unpack_node)
-  holes = try unpack_all(bytes[holes_at..], bytes_per_hole, unpack_hole)
+  holes = try unpack_holes(bytes[holes_at..], Int(bytes[13]))
   Link { figure: Figure { plate: try Plate.checked(shape, rim, holes, pins), choice }, colors }
 }
 
@@ -124,14 +126,21 @@ fn pack_pins(pins: [Node]) -> List<u8> {
 fn pack_holes(holes: [Hole]) -> List<u8>? {
   claim (result is none) == holes.any(hole => Spot.of(hole.center) is none)
   claim if result is some(bytes) {
-    bytes.size == bytes_per_hole * holes.size and every i, hole in holes {
-      identical(unpack_hole(part(bytes, bytes_per_hole, i)), some(hole))
-    }
+    bytes.size <= bytes_per_shifted_hole * holes.size
+      and identical(unpack_holes(bytes, holes.size), some(holes))
   }
 
+  is_any_shifted = holes.any(hole => Spot.of(hole.center)?.shift is not none)
+  size = if is_any_shifted { bytes_per_shifted_hole } else { bytes_per_hole }
   var bytes = List<u8>()
-  for hole in holes { bytes.extend(try pack_hole(hole)) }
+  for hole in holes { bytes.extend((try pack_hole(hole))[..size]) }
   bytes
+}
+
+fn unpack_holes(bytes: [u8], count: Int) -> List<Hole>? {
+  size = if bytes.size == bytes_per_hole * count { bytes_per_hole } else { bytes_per_shifted_hole }
+  if bytes.size != size * count { return none }
+  unpack_all(bytes, size, unpack_hole)
 }
 
 fn pack_shape(shape: Shape) -> [u8; 6] {
@@ -173,17 +182,24 @@ fn unpack_node(bytes: [u8]) -> Node? {
 }
 
 // As floats, sixteen holes' centers would be too long for a link, and rounded they could crowd.
-fn pack_hole(hole: Hole) -> [u8; 5]? {
+fn pack_hole(hole: Hole) -> [u8; 7]? {
   claim (result is none) == (Spot.of(hole.center) is none)
   claim if result is some(bytes) { identical(unpack_hole(bytes), some(hole)) }
 
-  Spot { pressed, turns, sides } = try Spot.of(hole.center)
-  [u8(pressed.column), u8(pressed.row), u8(turns), u8(sides), u8(Int(hole.size))]
+  Spot { pressed, turns, sides, shift } = try Spot.of(hole.center)
+  (right, down) = if shift is some(it) { (u8(it.right + 128), u8(it.down + 128)) } else { (0, 0) }
+  [u8(pressed.column), u8(pressed.row), u8(turns), u8(sides), u8(Int(hole.size)), right, down]
 }
 
 fn unpack_hole(bytes: [u8]) -> Hole? {
   (turns, sides) = (Int(bytes[2]), try Sides.of(bytes[3]))
   if turns >= sides { return none }
-  spot = Spot { pressed: try unpack_node(bytes), turns, sides }
+  var spot = Spot { pressed: try unpack_node(bytes), turns, sides }
+
+  // Two zeros stand for no shift.
+  if bytes.size == bytes_per_shifted_hole and (bytes[5] != 0 or bytes[6] != 0) {
+    spot.shift = try ShortShift.of(Shift { right: Int(bytes[5]) - 128, down: Int(bytes[6]) - 128 })
+  }
+
   Hole { center: spot.point(), size: try HoleSize.all.get(bytes[4]) }
 }

@@ -38,6 +38,30 @@ test "the fullest plates fit in a link, and come back to the last bit" {
   expect "#{written(link)}".size <= 300 and Link.read(written(link)) == link
 }
 
+// Tries to move each mark, over and over, by up to six cells each way.
+fn shuffled(take link: Link, seed: Int) -> Link {
+  var rng = random.new(seed)
+  for i in 0..32 * 40 {
+    shift = Shift { right: rng.below(13) - 6, down: rng.below(13) - 6 }
+    _ = link.figure.plate.move(link.figure.plate.marks()[i % 32], shift)
+  }
+
+  link
+}
+
+test "the fullest plates still fit and come back, however often their marks are moved" {
+  set_time_limit(120s)
+  seed = each(1..=10)
+  var link = fullest_link(seed)
+  link.figure.plate.shape = Shape { corners: 100 }
+  moved = shuffled(link, seed)
+  expect "#{written(moved)}".size <= 300 and Link.read(written(moved)) == moved
+
+  // Two of these plates' holes went round only by quarter turns, so they need no shift.
+  needs_shift = moved.figure.plate.holes.any(hole => Spot.of(hole.center)?.shift is not none)
+  expect needs_shift == (seed is not 4 | 9)
+}
+
 test "any figure that a visitor makes comes back from its link, and not from a part of it" (
   shape: Shape,
   rim: Rim,
@@ -75,7 +99,7 @@ fn square_link() -> Link {
 fn is_refused(fragment: Str) -> Bool { is_link(fragment) and Link.read(fragment) is none }
 
 test "a link that's cut short anywhere, or has any one character changed, is refused" {
-  text = written(each(square_link(), fullest_link(1)))
+  text = written(each(square_link(), fullest_link(1), moved_link()))
   for at in 0..text.size {
     if at > 0 { expect is_refused(text[..at]) }
     for byte in u8(' ')..=u8('~') {
@@ -112,8 +136,9 @@ test "a well-formed link is refused if its marks crowd each other, or there are 
 }
 
 test "whatever a byte of a well-formed link is, it's refused or can be sent on" {
-  bytes = Link { ..square_link(), figure: Figure.first_on(Preset.shield.plate()) }.pack()
-    else panic("it's a preset")
+  set_time_limit(120s)
+  shield = Link { ..square_link(), figure: Figure.first_on(Preset.shield.plate()) }
+  bytes = each(shield, moved_link()).pack() else panic("a visitor could make it")
   for at in 0..bytes.size {
     for byte in 0..=255 {
       var changed = copy bytes
@@ -140,4 +165,23 @@ test "a link that has been sent goes on meaning the same" {
   choice = Choice { chosen: 6, blend: Blend { partner: 7, share: 80, is_flipped: true } }
   link = Link { figure: Figure { plate: made, choice }, colors: [:jade, :ivory] }
   expect Link.read(sent) == link and written(link) == sent
+}
+
+// The first hole went a third of the way round from (40, 20), and was moved 4 left and 3 down.
+fn moved_link() -> Link {
+  shape = Shape { sides: 5, corners: 10, petals: 20, twist: -30, waist: 40, stretch: 50 }
+  holes: List<Hole> = [
+    Hole { center: Point { x: 53.32050807568885, y: 53.0 }, size: :medium },
+    Hole { center: Point { x: 40.0, y: 20.0 }, size: :small },
+  ]
+
+  made = Plate(shape: shape, rim: :free, holes: holes, pins: [Node { column: 30, row: 50 }])
+  choice = Choice { chosen: 6, blend: Blend { partner: 7, share: 80, is_flipped: true } }
+  Link { figure: Figure { plate: made, choice }, colors: [:jade, :ivory] }
+}
+
+// This too was written by another program.
+test "a link with a moved hole goes on meaning the same" {
+  sent = "figure=BQoURiiWAQYCB1ACAQIFAB4yKBQBAwF8gygUAAMAAAA3a8454e1"
+  expect Link.read(sent) == moved_link() and written(moved_link()) == sent
 }

@@ -1,6 +1,6 @@
 // What the visitor is doing over the plate, with a pointer or the keyboard.
-import ../rules/grid { Node, Point }
-import ../rules/plate { Hole, HoleSize, Mark, Refusal }
+import ../rules/grid { Node, Point, Shift }
+import ../rules/plate { Hole, HoleSize, Mark, Plate, Refusal }
 import ../rules/repeat { Repeat }
 import ./bench
 import ./tray
@@ -8,7 +8,7 @@ import ./tray
 const pinch = 300
 const grains_per_second = 5000.0
 
-pub type Tool = pour | punch | pin | remove
+pub type Tool = pour | punch | pin | move | remove
 
 pub var tool = Tool.pour
 pub var hole_size = HoleSize.medium
@@ -20,35 +20,66 @@ pub var refusal: Refusal? = none
 // Where the hand is, if it's over the plate's table.
 pub var aim: Point? = none
 
-// The pointer that's held down to pour. While there is one, any other is ignored.
+// The pointer that's held down to pour.
 var spout: Int? = none
+
+// A mark that's been picked up. It stays on the plate until it's put down.
+pub data Carry { plate: Plate, mark: Mark, pointer: Int, from: Point, shift: Shift = Shift {} }
+
+// Until it's been carried somewhere, a dashed mark is still where there's no room for it.
+pub fn Carry.can_land(self) -> Bool {
+  if @shift == Shift {} { return @mark.fits(@plate.shape.outline()) }
+  var tried = copy @plate
+  tried.move(@mark, @shift) is none
+}
+
+pub var carry: Carry? = none
+
+// While one pointer pours or carries, any other is ignored.
+live busy_pointer = if @carry is some(carry) { some(carry.pointer) } else { @spout }
 
 pub fn pick_up(choice: Tool) {
   @tool = choice
   @spout = none
   @refusal = none
+  call_off()
 }
 
 pub fn choose_hole_size(choice: HoleSize) { @hole_size = choice }
 pub fn choose_repetition(choice: Repeat) { @repetition = choice }
 
 pub fn move(pointer: Int, to: Point) {
-  if @spout is none or @spout == pointer { @aim = to }
+  if @busy_pointer is none or @busy_pointer == pointer { aim_at(to) }
+}
+
+fn aim_at(point: Point) {
+  @aim = point
+  if edit @carry is some(carry) { carry.shift = Shift.between(carry.from, point) }
 }
 
 pub fn press(pointer: Int, at: Point) {
-  if @spout is not none { return }
+  if @busy_pointer is not none { return }
   @aim = at
   if @tool == :pour { @spout = pointer }
-  use_tool()
+  if @tool == :move { lift(at, pointer) } else { use_tool() }
 }
 
-pub fn release(pointer: Int) {
+pub fn release(pointer: Int, at: Point) {
   if @spout == pointer { @spout = none }
+  if @carry?.pointer == pointer {
+    aim_at(at)
+    put_down()
+  }
+}
+
+pub fn interrupt(pointer: Int) {
+  if @busy_pointer != pointer { return }
+  @spout = none
+  call_off()
 }
 
 pub fn withdraw() {
-  if @spout is none { @aim = none }
+  if @busy_pointer is none { @aim = none }
 }
 
 pub fn nudge(right: F64, down: F64) {
@@ -60,11 +91,12 @@ pub fn use_tool() {
   match @tool {
     :pour => tray.pour(at, at, pinch)
     :punch | :pin => add(targets(at))
+    :move => {}
     :remove => remove(targets(at))
   }
 }
 
-// The marks that the tool would add or remove, if it were used here.
+// The marks that the tool would add, pick up or remove, if it were used here.
 pub fn targets(at: Point) -> List<Mark> {
   node = Node.nearest(at)
   sides = bench.plate.shape.sides
@@ -72,7 +104,7 @@ pub fn targets(at: Point) -> List<Mark> {
     :pour => []
     :punch => @repetition.copies(:hole(Hole { center: node.point(), size: @hole_size }), sides)
     :pin => @repetition.copies(:pin(node), sides)
-    :remove => if bench.plate.mark_at(at) is some(mark) { [mark] } else { [] }
+    :move | :remove => if bench.plate.mark_at(at) is some(mark) { [mark] } else { [] }
   }
 }
 
@@ -90,6 +122,28 @@ pub fn remove(marks: [Mark]) {
   var changed = bench.plate
   for mark in marks { changed.remove(mark) }
   bench.change_to(changed)
+}
+
+fn lift(at: Point, pointer: Int) {
+  mark = bench.plate.mark_at(at) else return
+  @carry = Carry { plate: bench.plate, mark, pointer, from: at }
+  @refusal = none
+}
+
+fn put_down() {
+  Carry { plate, mark, shift, .. } = @carry.take() else return
+  if plate != bench.plate { return }
+  var changed = plate
+  if changed.move(mark, shift) is some(reason) { complain(reason) }
+  bench.change_to(changed)
+}
+
+pub fn call_off() { @carry = none }
+
+task call_off_on_change {
+  restart on bench.plate
+
+  if @carry?.plate != bench.plate { call_off() }
 }
 
 action complain(reason: Refusal) {
@@ -120,5 +174,6 @@ task stop_when_away {
   loop {
     await Window.wait_for(["blur"])
     @spout = none
+    call_off()
   }
 }

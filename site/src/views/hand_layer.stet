@@ -3,7 +3,7 @@ import ../rules/grid { Point }
 import ../rules/plate { Mark }
 import ../rules/sand
 import ../state/bench
-import ../state/hand
+import ../state/hand { Carry }
 
 pub view HandLayer() {
   <svg
@@ -16,8 +16,8 @@ pub view HandLayer() {
       if event.button == 0 and not event.ctrl { hand.press(event.id, on_grid(event)) }
     }
     on.pointermove={hand.move(event.id, on_grid(event))}
-    on.pointerup={hand.release(event.id)}
-    on.pointercancel={hand.release(event.id)}
+    on.pointerup={hand.release(event.id, on_grid(event))}
+    on.pointercancel={hand.interrupt(event.id)}
     on.pointerleave={hand.withdraw()}
     on.blur={hand.withdraw()}
     on.keydown={steer(event)}
@@ -41,10 +41,29 @@ view Sights(aim: Point) {
     <circle class="spout" cx={aim.x} cy={aim.y} r={sand.stream_radius}/>
   }
   <circle class="dot" cx={aim.x} cy={aim.y} r="0.25"/>
-  for i, mark in hand.targets(aim) key i {
-    is_welcome = hand.tool != :remove and bench.plate.refusal(mark) is none
-    <Ring mark={mark} class={if is_welcome { "welcome" } else { "unwelcome" }}/>
+  if hand.carry is some(carry) {
+    <Ring mark={carry.mark} class="taken"/>
+    <Landing carry={carry}/>
+  } else {
+    for i, mark in hand.targets(aim) key i { <Ring mark={mark} class={ring_class(mark)}/> }
   }
+}
+
+fn ring_class(target: Mark) -> Literal {
+  if hand.tool == :move { return "taken" }
+  if hand.tool != :remove and bench.plate.refusal(target) is none { "welcome" } else { "unwelcome" }
+}
+
+// Where the mark that's carried would land.
+view Landing(carry: Carry) {
+  center = carry.mark.center().shifted(carry.shift)
+
+  <circle
+    cx={center.x}
+    cy={center.y}
+    r={carry.mark.radius()}
+    class={if carry.can_land() { "welcome" } else { "unwelcome" }}
+  />
 }
 
 view Ring(mark: Mark, ...circle) {

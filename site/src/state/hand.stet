@@ -23,8 +23,10 @@ pub var aim: Point? = none
 // The pointer that's held down to pour.
 var spout: Int? = none
 
-// A mark that's been picked up. It stays on the plate until it's put down.
-pub data Carry { plate: Plate, mark: Mark, pointer: Int, from: Point, shift: Shift = Shift {} }
+pub type Holder = pointer(Int) | keyboard
+
+// A mark that's been picked up. The plate doesn't change until it's put down.
+pub data Carry { plate: Plate, mark: Mark, holder: Holder, from: Point, shift: Shift = Shift {} }
 
 // Until it's been carried somewhere, a dashed mark is still where there's no room for it.
 pub fn Carry.can_land(self) -> Bool {
@@ -36,7 +38,8 @@ pub fn Carry.can_land(self) -> Bool {
 pub var carry: Carry? = none
 
 // While one pointer pours or carries, any other is ignored.
-live busy_pointer = if @carry is some(carry) { some(carry.pointer) } else { @spout }
+live busy_pointer = if @carry?.holder is some(:pointer(id)) { some(id) } else { @spout }
+live is_idle = @spout is none and @carry is none
 
 pub fn pick_up(choice: Tool) {
   @tool = choice
@@ -49,7 +52,7 @@ pub fn choose_hole_size(choice: HoleSize) { @hole_size = choice }
 pub fn choose_repetition(choice: Repeat) { @repetition = choice }
 
 pub fn move(pointer: Int, to: Point) {
-  if @busy_pointer is none or @busy_pointer == pointer { aim_at(to) }
+  if @is_idle or @busy_pointer == pointer { aim_at(to) }
 }
 
 fn aim_at(point: Point) {
@@ -59,14 +62,17 @@ fn aim_at(point: Point) {
 
 pub fn press(pointer: Int, at: Point) {
   if @busy_pointer is not none { return }
+
+  // This takes over from the keyboard.
+  call_off()
   @aim = at
   if @tool == :pour { @spout = pointer }
-  if @tool == :move { lift(at, pointer) } else { use_tool() }
+  if @tool == :move { lift(at, :pointer(pointer)) } else { use_tool() }
 }
 
 pub fn release(pointer: Int, at: Point) {
   if @spout == pointer { @spout = none }
-  if @carry?.pointer == pointer {
+  if @carry?.holder == Holder.pointer(pointer) {
     aim_at(at)
     put_down()
   }
@@ -79,11 +85,17 @@ pub fn interrupt(pointer: Int) {
 }
 
 pub fn withdraw() {
-  if @busy_pointer is none { @aim = none }
+  if @is_idle { @aim = none }
+}
+
+pub fn lose_focus() {
+  if @carry?.holder == Holder.keyboard { call_off() }
+  withdraw()
 }
 
 pub fn nudge(right: F64, down: F64) {
-  @aim = Node.nearest((@aim else grid.center) + Point { x: right, y: down }).point()
+  if @carry?.holder is some(:pointer(_)) { return }
+  aim_at(Node.nearest((@aim else grid.center) + Point { x: right, y: down }).point())
 }
 
 pub fn use_tool() {
@@ -91,7 +103,11 @@ pub fn use_tool() {
   match @tool {
     :pour => tray.pour(at, at, pinch)
     :punch | :pin => add(targets(at))
-    :move => {}
+    :move => match @carry?.holder {
+      none => lift(at, :keyboard)
+      some(:keyboard) => put_down()
+      some(:pointer(_)) => {}
+    }
     :remove => remove(targets(at))
   }
 }
@@ -124,9 +140,13 @@ pub fn remove(marks: [Mark]) {
   bench.change_to(changed)
 }
 
-fn lift(at: Point, pointer: Int) {
+fn lift(at: Point, holder: Holder) {
   mark = bench.plate.mark_at(at) else return
-  @carry = Carry { plate: bench.plate, mark, pointer, from: at }
+
+  // The arrow keys go from node to node, though a mouse may have left the aim between them.
+  from = if holder == :keyboard { Node.nearest(at).point() } else { at }
+  @carry = Carry { plate: bench.plate, mark, holder, from }
+  @aim = from
   @refusal = none
 }
 

@@ -258,3 +258,74 @@ test "a second finger neither takes a mark nor moves the first finger's" {
   tab.finger_up()
   expect places(tab) == [(10.0, 0.0), (0.0, 20.0)]
 }
+
+fn press_keys(tab: BrowserTab, keys: [Str]) {
+  for key in keys { tab.press(key) }
+  wait_for_patterns()
+}
+
+// Goes back from Move, past Pin, Punch and Pour.
+fn tab_to_plate(tab: BrowserTab) {
+  for _ in 0..4 { tab.press("shift+tab") }
+  expect tab.is_focused(css("#hand"))
+}
+
+test "the keyboard picks a pin up, carries it and puts it down" {
+  set_time_limit(120s)
+  tab = pinned_drum()
+  tab_to_plate(tab)
+  press_keys(tab, ["enter", "right", "right", "shift+down"])
+  expect ring(tab, ".welcome") == some((2.0, 5.0, 0.9)) and places(tab) == [(0.0, 0.0)]
+  press_keys(tab, ["enter"])
+  expect places(tab) == [(2.0, 5.0)] and frequencies(tab)[..3] == [249, 350, 356]
+}
+
+test "Escape or leaving the plate calls off the keyboard's move" {
+  set_time_limit(120s)
+  tab = pinned_drum()
+  tab_to_plate(tab)
+  press_keys(tab, ["enter", "right", "right", "shift+down"])
+  expect ring(tab, ".welcome") is not none
+  if each(true, false) {
+    press_keys(tab, ["escape"])
+  } else {
+    press_keys(tab, ["tab", "shift+tab"])
+  }
+
+  expect ring(tab, ".welcome") is none
+
+  // Nothing is left in hand for this to put down.
+  press_keys(tab, ["enter"])
+  expect places(tab) == [(0.0, 0.0)] and frequencies(tab)[..3] == [251, 350, 350]
+  expect is_one_step_from_bare(tab)
+}
+
+test "a passing mouse and a held Enter don't upset the keyboard's move, and a press takes over" {
+  set_time_limit(120s)
+  tab = pinned_drum()
+  tab_to_plate(tab)
+  point_at(tab, (1.5, -0.5))
+  tab.key_down("enter")
+  tab.key_repeat("enter")
+  tab.key_up("enter")
+  tab.press("shift+left")
+  point_at(tab, (20.0, 20.0))
+  tab.hover("Pour")
+  press_keys(tab, ["up", "enter"])
+  expect places(tab) == [(-5.0, -1.0)]
+
+  press_keys(tab, ["enter", "shift+up"])
+  expect ring(tab, ".welcome") == some((-5.0, -6.0, 0.9))
+  click_plate(tab, 60.0, 60.0)
+  expect ring(tab, ".welcome") is none and places(tab) == [(-5.0, -1.0)]
+}
+
+test "the keys don't steer or put down what a pointer is carrying" {
+  set_time_limit(120s)
+  tab = pinned_drum()
+  carry_to(tab, (0.0, 0.0), (10.0, 0.0))
+  for key in ["shift+down", "enter"] { tab.press_in(css("#hand"), key) }
+  expect ring(tab, ".welcome") == some((10.0, 0.0, 0.9)) and places(tab) == [(0.0, 0.0)]
+  let_go(tab)
+  expect places(tab) == [(10.0, 0.0)]
+}

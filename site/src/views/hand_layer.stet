@@ -19,7 +19,7 @@ pub view HandLayer() {
     on.pointerup={hand.release(event.id, on_grid(event))}
     on.pointercancel={hand.interrupt(event.id)}
     on.pointerleave={hand.withdraw()}
-    on.blur={hand.withdraw()}
+    on.blur={hand.lose_focus()}
     on.keydown={steer(event)}
   >
     <Stranded/>
@@ -81,6 +81,9 @@ fn steer(event: KeyEvent) {
     "ArrowRight" => hand.nudge(stride, 0.0)
     "ArrowUp" => hand.nudge(0.0, -stride)
     "ArrowDown" => hand.nudge(0.0, stride)
+
+    // A key that's held would pick a mark up and put it down, over and over.
+    "Enter" | " " if event.repeat and hand.tool == :move => {}
     "Enter" | " " => hand.use_tool()
     else => return
   }

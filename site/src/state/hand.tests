@@ -64,7 +64,7 @@ fn ring(tab: BrowserTab, target: Str) -> (F64, F64, F64)? {
 
 fn advice(tab: BrowserTab) -> Text { tab.texts(css(".advice"))[0] }
 
-const usual_advice = "Drag a hole or a pin to a new place. Escape calls it off."
+const usual_advice = "Drag a hole or a pin to move it. Escape calls it off."
 
 // Whether the last step to undo is still the one that made the plate's only mark.
 fn is_one_step_from_bare(tab: BrowserTab) -> Bool {
@@ -126,7 +126,7 @@ test "a hole that's dragged too near the edge stays where it was, and the page s
   carry_to(tab, (-10.0, 0.0), (33.0, 0.0))
   expect ring(tab, ".unwelcome") == some((33.0, 0.0, 4.5)) and ring(tab, ".welcome") is none
   let_go(tab)
-  expect advice(tab) == "That's too near the edge, so it stays where it was."
+  expect advice(tab) == "That's too near the edge, so it stays put."
   expect places(tab) == [(-10.0, 0.0)] and frequencies(tab)[0] == 223
   expect is_one_step_from_bare(tab)
   redo(tab)
@@ -141,9 +141,9 @@ test "a pin can't land by another or off the table, and a press on no mark does 
   drag(tab, (0.0, 0.0), (10.0, 0.0))
   expect advice(tab) == usual_advice
   drag(tab, (-10.0, 0.0), (7.0, 0.0))
-  expect advice(tab) == "That's too near another hole or pin, so it stays where it was."
+  expect advice(tab) == "That's too near another hole or pin, so it stays put."
   drag(tab, (10.0, 0.0), (55.0, 0.0))
-  expect advice(tab) == "That's too near the edge, so it stays where it was."
+  expect advice(tab) == "That's too near the edge, so it stays put."
   expect places(tab) == [(-10.0, 0.0), (10.0, 0.0)]
 
   // Its mirror image doesn't follow.
@@ -328,4 +328,28 @@ test "the keys don't steer or put down what a pointer is carrying" {
   expect ring(tab, ".welcome") == some((10.0, 0.0, 0.9)) and places(tab) == [(0.0, 0.0)]
   let_go(tab)
   expect places(tab) == [(10.0, 0.0)]
+}
+
+test "all five tools fit on a phone and a tablet, and a finger drags a pin there" {
+  set_time_limit(120s)
+  (width, height) = each((360, 740), (700, 900))
+  tab = test_tabs.open_blank_tab()
+  tab.add_touch_screen()
+  tab.resize(width, height)
+  tab.set_frame_rate(20)
+  tab.visit("/")
+  tab.tap("Move")
+  row = tab.bounding_box(css(".toolbar"))
+  expect row.x + row.width <= F64(width) and not tab.overflows_horizontally(css("html"))
+  for name in ["Pour", "Punch", "Pin", "Move", "Remove"] {
+    box = tab.bounding_box(name)
+    expect row.x <= box.x and box.x + box.width <= row.x + row.width
+    expect box.width >= 44.0 and box.height >= 44.0 and not tab.overflows_horizontally(name)
+  }
+
+  // The Flower has a pin in the middle.
+  tab.finger_down(css("#hand"), 42.0, 41.0)
+  tab.finger_move(css("#hand"), 47.0, 26.0)
+  tab.finger_up()
+  expect places(tab) == [(5.0, -15.0)]
 }

@@ -71,14 +71,14 @@ table advice(tool: Tool) -> Str {
   :pour   => "Press and drag over the plate to pour sand."
   :punch  => "Press on the plate to punch a hole. Sand falls through it."
   :pin    => "Press on the plate to pin that point. It stays still in every pattern."
-  :move   => "Drag a hole or a pin to a new place. Escape calls it off."
+  :move   => "Drag a hole or a pin to move it. Escape calls it off."
   :remove => "Press on a hole to mend it, or on a pin to pull it out."
 }
 
 fn excuse(refusal: Refusal, tool: Tool) -> Text {
   match refusal {
-    :off_plate if tool == :move => "That's too near the edge, so it stays where it was."
-    :crowded if tool == :move => "That's too near another hole or pin, so it stays where it was."
+    :off_plate if tool == :move => "That's too near the edge, so it stays put."
+    :crowded if tool == :move => "That's too near another hole or pin, so it stays put."
     :off_plate => "One didn't fit. Try farther from the edge."
     :crowded => "One didn't fit. Try farther from the other holes and pins."
     :too_many_holes => "A plate takes {plate.max_holes} holes at most."

@@ -124,18 +124,26 @@ fn pack_pins(pins: [Node]) -> List<u8> {
 }
 
 fn pack_holes(holes: [Hole]) -> List<u8>? {
+  spec each_size = packed_size(holes)
   claim (result is none) == holes.any(hole => Spot.of(hole.center) is none)
   claim if result is some(bytes) {
-    bytes.size <= bytes_per_shifted_hole * holes.size
-      and identical(unpack_holes(bytes, holes.size), some(holes))
+    bytes.size == each_size * holes.size and every i, hole in holes {
+      identical(unpack_hole(part(bytes, each_size, i)), some(hole))
+    }
   }
 
-  is_any_shifted = holes.any(hole => Spot.of(hole.center)?.shift is not none)
-  size = if is_any_shifted { bytes_per_shifted_hole } else { bytes_per_hole }
+  size = packed_size(holes)
   var bytes = List<u8>()
   for hole in holes { bytes.extend((try pack_hole(hole))[..size]) }
   bytes
 }
+
+// How many bytes each of these holes takes.
+fn packed_size(holes: [Hole]) -> Int {
+  if holes.any(needs_shift) { bytes_per_shifted_hole } else { bytes_per_hole }
+}
+
+fn needs_shift(hole: Hole) -> Bool { Spot.of(hole.center)?.shift is not none }
 
 fn unpack_holes(bytes: [u8], count: Int) -> List<Hole>? {
   size = if bytes.size == bytes_per_hole * count { bytes_per_hole } else { bytes_per_shifted_hole }
@@ -185,6 +193,9 @@ fn unpack_node(bytes: [u8]) -> Node? {
 fn pack_hole(hole: Hole) -> [u8; 7]? {
   claim (result is none) == (Spot.of(hole.center) is none)
   claim if result is some(bytes) { identical(unpack_hole(bytes), some(hole)) }
+  claim if result is some(bytes) and not needs_shift(hole) {
+    identical(unpack_hole(bytes[..bytes_per_hole]), some(hole))
+  }
 
   Spot { pressed, turns, sides, shift } = try Spot.of(hole.center)
   (right, down) = if shift is some(it) { (u8(it.right + 128), u8(it.down + 128)) } else { (0, 0) }

@@ -58,8 +58,7 @@ test "the fullest plates still fit and come back, however often their marks are 
   expect "#{written(moved)}".size <= 300 and Link.read(written(moved)) == moved
 
   // Two of these plates' holes went round only by quarter turns, so they need no shift.
-  needs_shift = moved.figure.plate.holes.any(hole => Spot.of(hole.center)?.shift is not none)
-  expect needs_shift == (seed is not 4 | 9)
+  expect moved.figure.plate.holes.any(needs_shift) == (seed is not 4 | 9)
 }
 
 test "any figure that a visitor makes comes back from its link, and not from a part of it" (

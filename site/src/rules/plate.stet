@@ -96,6 +96,15 @@ pub fn Mark.moved_to(self, center: Point) -> Mark {
 
 // This is none if a pin would leave the grid.
 pub fn Mark.shifted(self, shift: Shift) -> Mark? {
+  claim if self is :hole(_) { result is some(:hole(_)) }
+  claim if self is :pin(from) {
+    (column, row) = (from.column + shift.right, from.row + shift.down)
+    match result {
+      some(moved) => moved is :pin(to) and to.column == column and to.row == row
+      none => not (0 <= column <= grid.cells and 0 <= row <= grid.cells)
+    }
+  }
+
   match self {
     :hole(hole) => Mark.hole(Hole { ..hole, center: hole.center.shifted(shift) })
     :pin(node) => Mark.pin(try node.moved(shift.right, shift.down))
@@ -182,6 +191,32 @@ pub fn Plate.add(edit self, mark: Mark) -> Refusal? {
 
 // Moves one of the plate's marks, or says why it can't.
 pub fn Plate.move(edit self, mark: Mark, shift: Shift) -> Refusal? {
+  spec goes_nowhere = shift == Shift {}
+  claim if result is not none or goes_nowhere { identical(self, old self) }
+  claim if result is none and not goes_nowhere {
+    mark.shifted(shift) is some(moved)
+      and moved.fits(@shape.outline())
+      and is_replaced(old self, self, mark, moved)
+  }
+
+  // It's refused only for the reason that's given, so never because the plate is full.
+  claim if result is some(reason) {
+    reason
+      == if mark.shifted(shift) is some(moved) and moved.fits(@shape.outline()) {
+        Refusal.crowded
+      } else {
+        :off_plate
+      }
+  }
+
+  claim if result == :crowded and mark.shifted(shift) is some(moved) {
+    is_in_the_way(@holes, @pins, moved, @position(mark))
+  }
+
+  // No mark is lost or doubled, and no hole changes its size.
+  claim @pins.size == old @pins.size and @holes.size == old @holes.size
+  claim every i, hole in @holes { hole.size == (old @holes)[i].size }
+
   if shift == Shift {} { return none }
   moved = mark.shifted(shift) else return :off_plate
   if not moved.fits(@shape.outline()) { return :off_plate }
@@ -192,10 +227,49 @@ pub fn Plate.move(edit self, mark: Mark, shift: Shift) -> Refusal? {
     :pin(node) => pins[@position(mark)] = node
   }
 
+  proof stays_spaced(@holes, @pins, moved, @position(mark))
   if not are_spaced(holes, pins) { return :crowded }
   self = Plate { ..self, holes, pins }
   none
 }
+
+// Whether the two plates are the same, but for one mark.
+spec fn is_replaced(before: Plate, after: Plate, mark: Mark, moved: Mark) -> Bool {
+  after.shape == before.shape and after.rim == before.rim and match moved {
+    :hole(hole) => after.pins == before.pins and any i, was in before.holes {
+      Mark.hole(was) == mark and identical(after.holes, before.holes.with_item_at(i, hole))
+    }
+    :pin(node) => identical(after.holes, before.holes) and any i, was in before.pins {
+      Mark.pin(was) == mark and after.pins == before.pins.with_item_at(i, node)
+    }
+  }
+}
+
+// Whether the moved mark would crowd any but its old self, which is at this position.
+spec fn is_in_the_way(holes: [Hole], pins: [Node], moved: Mark, position: Int) -> Bool {
+  by_hole = any i, hole in holes {
+    (moved is :pin(_) or i != position) and meet(:hole(hole), moved)
+  }
+
+  by_pin = any i, pin in pins {
+    (moved is :hole(_) or i != position) and meet(:pin(pin), moved)
+  }
+
+  by_hole or by_pin
+}
+
+// Only the mark that moves can have come too near another.
+proof fn stays_spaced(holes: [Hole], pins: [Node], moved: Mark, position: Int) {
+  require are_spaced(holes, pins)
+  require 0 <= position < if moved is :hole(_) { holes.size } else { pins.size }
+  claim is_in_the_way(holes, pins, moved, position) or match moved {
+    :hole(hole) => are_spaced(holes.with_item_at(position, hole), pins)
+    :pin(node) => are_spaced(holes, pins.with_item_at(position, node))
+  }
+}
+
+// Crowding is mutual, but a proof can't tell.
+spec fn meet(one: Mark, other: Mark) -> Bool { one.crowds(other) or other.crowds(one) }
 
 // Where one of the plate's marks comes among those of its kind.
 fn Plate.position(self, mark: Mark) -> Int {

@@ -1,6 +1,8 @@
 import json
 import test_tabs { BrowserTab, css, wait }
 import ../rules/figure { Figure }
+import ../rules/outline { Shape }
+import ../rules/repeat { Spot }
 import ../visitor {
   arrive, caption, click_plate, copy_link, frequencies, has_plate_at, is_on, open_elsewhere, redo,
   start_from, tally, undo, wait_for_patterns,
@@ -352,4 +354,34 @@ test "all five tools fit on a phone and a tablet, and a finger drags a pin there
   tab.finger_move(css("#hand"), 47.0, 26.0)
   tab.finger_up()
   expect places(tab) == [(5.0, -15.0)]
+}
+
+// Each hole went six sevenths of the way round and was then moved, so it's slow to find for a link.
+fn fullest_plate() -> Plate {
+  var made = Plate(shape: Shape { corners: 100 })
+  for i in 0..16 {
+    punched = Spot { pressed: Node { column: 40 + i, row: 66 }, turns: 6, sides: 7 }.point()
+    goal = Point { x: F64(12 + 15 * (i % 4)), y: F64(10 + 15 * (i / 4)) }
+    center = punched.shifted(Shift.between(punched, goal))
+    expect made.add(:hole(Hole { center, size: :small })) is none
+    expect made.add(:pin(Node { column: 5 + 4 * i, row: 70 })) is none
+  }
+
+  made
+}
+
+test "a hole moves on a plate that's full of moved holes, and its link still fits" {
+  set_time_limit(120s)
+  var expected = fullest_plate()
+  tab = test_tabs.open_blank_tab()
+  tab.set_frame_rate(20)
+  tab.store(:local, "plate", json.encode(expected))
+  tab.visit("/")
+  tab.click("Move")
+  drag(tab, (17.0, 15.0), (30.0, 20.0))
+  wait_for_patterns()
+  expect expected.move(expected.marks()[15], Shift { right: 13, down: 5 }) is none
+  address = copy_link(tab)
+  expect address.size - address.cut('#').0.size <= 300
+  expect saved_plate(tab) == expected and saved_plate(open_elsewhere(address)) == expected
 }

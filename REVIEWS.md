@@ -65,3 +65,78 @@ The sound and other browsers weren't tried.
    sand isn't kept, though README.md doesn't name moves there.
 3. **Should a dial that's turned away and back leave a step to undo?** It leaves one that changes
    nothing, where a move that ends where it began leaves none.
+
+## 2027-01-08, a second look, at 4e50d1f
+
+This looked where the review above didn't. It found four more bugs, numbered on from that review's
+three, which haven't been fixed. None of the four loses work or breaks a rule of SPEC.md. The program
+wasn't changed.
+
+### What was tried
+
+All of it was in the built site, in Chromium.
+
+- **The sound,** measured at the page's output: pitch, loudness, blends, ringing down and switching off.
+- **The frequencies, against a separate solver** on 240 by 240 cells, for about 240 plates without
+  pins. A third had their dials at the ends, and a third were packed with holes. All were within about
+  3%, but for free rims with the dials at the ends (question 6).
+- **Where the sand rests** on 16 awkward plates, by eye, and a downloaded print of four layers.
+- **1,248 random steps** that seldom waited for the patterns: presets, dials, blends, links, sand, Undo
+  and Redo. The history matched a model, the patterns stayed in order and the tally added up. Ctrl+Z
+  also works from a slider, with Caps Lock and on a Russian layout.
+- **A poor setting:** the server lost during a visit, a worker that won't load, plain http, storage
+  that's blocked (it warns), and no WebAssembly.
+- **Short windows,** marks repeated at the least distance allowed, and 81 prints, which load in 4 seconds.
+
+No other browser was tried, so neither was opening one browser's link in another.
+
+### Bugs, worst first
+
+**4. A blend of twin patterns sounds at a random loudness, and sometimes all but silent.**
+
+- *Input.* On the Drum, switch the sound on. Choose No. 1, then No. 2, and blend with No. 3, which
+  gives "Nos. 2 + 3 · 350 Hz · 50% No. 3". Repeat those three presses several times.
+- *Right answer.* The same figure sounds the same each time, and can be heard. README.md says that the
+  speaker lets you hear a blend's patterns, and the sand is shaking just as hard each time.
+- *What it did.* In 30 tries, the blend's amplitude ran from 4% to 100% of No. 2's alone, which never
+  varied. It was under 10% in four. It held steady at that level, so it was no beat, and Flip didn't
+  change it. The opening Flower's Nos. 11 + 12 gave 23% to 95% in twelve visits.
+
+**5. On a phone that's on its side, Punch's choices are out of sight, even when they have the focus.**
+
+- *Input.* At 740 by 360, choose Punch, and scroll to find Once, Mirrored and All round. Or, at 720 by
+  360, as on a laptop at double zoom, choose Punch and Tab on from Remove.
+- *Right answer.* They come into view with a short scroll, and a control that has the focus can be
+  seen. README.md says that tabbing through the controls is tested, though not at this size.
+- *What it did.* The three stayed below the window while the page scrolled by 1,083 of its 1,133
+  pixels, and nothing showed that they were there. Each took the focus while wholly out of sight. At
+  740 by 300 and 844 by 300, Small, Medium and Large were hidden in the same way.
+
+**6. "All round" punches some of a ring's holes and refuses others that have the same room.**
+
+- *Input.* On the Drum, turn Sides to 6 and punch a large hole in the middle. Choose Medium and All
+  round, and press 14 cells right of the middle, which is the nearest that a medium hole may go.
+- *Right answer.* Six holes, since each leaves the same cell and a half beside the large one. A press
+  at 15 gives six, with Nos. 2 and 3 both at 325 Hz, and one at 13 gives none.
+- *What it did.* It punched four, left out those at the upper and lower right, and said "One didn't
+  fit." The plate was lopsided, with Nos. 2 and 3 at 305 and 326 Hz, too far apart to blend. With
+  Sides at 8 it punched six of eight, and of small holes at 12 cells, four of eight.
+
+**7. One turn of a dial takes two Undos, if a dial had the keyboard's focus.**
+
+- *Input.* On the Drum, Tab to Sides. With the mouse, press Waist at 28, drag it round to 72 and let
+  go. Press Undo.
+- *Right answer.* Waist is 0, as it is after the same turn with no dial focused. README.md says that
+  Undo brings back the figure as it was just before a change.
+- *What it did.* Waist was 28, where the turn only began. A second Undo gave 0.
+
+### For the owner to decide
+
+4. **Should the page say when it can't run?** With WebAssembly off (Chromium's `--js-flags=--jitless`),
+   it's wholly blank. README.md doesn't say that it's needed.
+5. **Should "All round" punch far from the press?** With Sides at 8, a large hole that's asked for 22
+   cells from the Drum's middle becomes one hole in the middle, since its copies would crowd. That's
+   deliberate, but neither the page nor README.md says so, and a finger gets no ring beforehand.
+6. **Should the limit on a free rim's narrow gaps be put more widely?** README.md gives 25%, with all six
+   dials at an end. The worst here was 29%: 435 Hz for 337, at Sides 8, Corners, Petals and Waist 100,
+   and Twist and Stretch -100. Sides 8 with just Petals, Twist and Stretch at an end was 9% off.

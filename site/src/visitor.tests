@@ -119,3 +119,14 @@ pub fn copy_link(tab: BrowserTab, button: Str = "Copy link") -> Text {
   wait(10ms)
   tab.copied() else panic("nothing was copied")
 }
+
+// This waits out a double click's half second, in which the page would drop the next press.
+pub fn press(tab: BrowserTab, button: Str) {
+  tab.click(button)
+  wait(500ms)
+}
+
+pub fn layers(tab: BrowserTab) -> List<Text> { tab.texts(css(".layers p")) }
+
+// The patterns that the open print's layers were made with.
+pub fn patterns(tab: BrowserTab) -> List<Text> { layers(tab).map(layer => layer.cut_text(" ·").0) }

@@ -2,7 +2,7 @@ import test_tabs { BrowserTab, TestColor, css, wait }
 import ../rules/link { Link }
 import ../visitor {
   open_elsewhere, arrive, caption, click_plate, has_ringing_drum, is_on, ring_the_drum, start_from,
-  tally, undo, wait_for_patterns,
+  layers, patterns, press, tally, undo, wait_for_patterns,
 }
 
 with test_tabs
@@ -16,8 +16,6 @@ fn print_color(tab: BrowserTab, x: F64, y: F64) -> TestColor {
 fn has_saffron_near(tab: BrowserTab, x: F64, y: F64) -> Bool {
   [-0.2, -0.1, 0.0, 0.1, 0.2].any(step => print_color(tab, x + step, y + step).r > 150)
 }
-
-fn layers(tab: BrowserTab) -> List<Text> { tab.texts(css(".layers p")) }
 
 test "a print shows the sand where it lay, and leaves it on the plate" {
   set_time_limit(120s)
@@ -59,12 +57,6 @@ test "there's no printing a bare plate, or one whose patterns aren't ready" {
   expect tab.is_enabled("Keep a print")
   tab.click("Tip it off")
   expect tab.is_disabled("Keep a print")
-}
-
-// This waits out a double click's half second, in which the page would drop the next press.
-fn press(tab: BrowserTab, button: Str) {
-  tab.click(button)
-  wait(500ms)
 }
 
 fn pour_afresh(tab: BrowserTab) {
@@ -158,9 +150,6 @@ fn open_print_of(tab: BrowserTab, layer_count: Int) {
     overprint_pattern(tab, number)
   }
 }
-
-// The patterns that the open print's layers were made with.
-fn patterns(tab: BrowserTab) -> List<Text> { layers(tab).map(layer => layer.cut_text(" ·").0) }
 
 test "a layer that's put back after its print has filled up gets a sheet of its own" {
   set_time_limit(120s)

@@ -1,0 +1,86 @@
+import test_tabs { BrowserTab, css, wait }
+import ../visitor { arrive, click_plate, press, start_from }
+
+with test_tabs
+
+// A pinch of sand is much quicker to print than a plateful.
+fn arrive_with_a_pinch() -> BrowserTab {
+  tab = arrive()
+  start_from(tab, "Drum")
+  tab.click("Tip it off")
+  click_plate(tab, 40.0, 20.0)
+  tab
+}
+
+// Starts a print with the first of these patterns, and overprints it with the rest.
+fn print_patterns(tab: BrowserTab, numbers: [Int]) {
+  for i, number in numbers {
+    tab.click("Pattern {number}")
+    press(tab, if i == 0 { "Keep a print" } else { "Overprint" })
+    press(tab, "Close")
+  }
+}
+
+// The numbers of each print's patterns, from the newest print to the oldest.
+fn shelf_of(tab: BrowserTab) -> List<List<Int>> {
+  List.filled_by(tab.count(css(".shelf li")), i => {
+    captions = tab.name_of(css(".shelf li:nth-child({i + 1}) canvas")).split_text(", under ").list()
+    captions.map(it => it.cut_text(" ·").0.replace("No. ", "").to_int() else panic("{it}"))
+  })
+}
+
+// A test's step waits for the disk, so two tabs would never cross. With the disk full, each goes on
+// without hearing of the other, and they then save in this order.
+fn at_once(tabs: [BrowserTab], steps: fn()) {
+  for tab in tabs { tab.set_storage_full(true) }
+  steps()
+  wait(500ms)
+  for tab in tabs { tab.set_storage_full(false) }
+  for tab in tabs { save_again(tab) }
+}
+
+// What couldn't be saved goes with the next change, so this makes some that leave nothing behind.
+fn save_again(tab: BrowserTab) {
+  if tab.is_visible("Close") { press(tab, "Close") }
+  for button in ["Keep a print", "Cream", "Delete"] { press(tab, button) }
+}
+
+// What both tabs show, which a reload mustn't change.
+fn lasting_shelf(first: BrowserTab, second: BrowserTab) -> List<List<Int>> {
+  shown = shelf_of(first)
+  expect shelf_of(second) == shown
+  second.reload()
+  wait(500ms)
+  expect shelf_of(second) == shown
+  shown
+}
+
+test "two tabs that overprint together both keep their layers" {
+  set_time_limit(240s)
+  (first, second) = (arrive_with_a_pinch(), arrive_with_a_pinch())
+  print_patterns(first, [11, 11])
+  first.click("Pattern 4")
+  second.click("Pattern 2")
+  at_once([first, second], () => {
+    first.click("Overprint")
+    second.click("Overprint")
+  })
+
+  shown = lasting_shelf(first, second)
+  expect shown == [[11, 11, 4, 2]] or shown == [[11, 11, 2, 4]]
+}
+
+test "if there's room for only one of them, the other gets a sheet of its own" {
+  set_time_limit(240s)
+  (first, second) = (arrive_with_a_pinch(), arrive_with_a_pinch())
+  print_patterns(first, [11, 11, 11])
+  first.click("Pattern 4")
+  second.click("Pattern 2")
+  at_once([first, second], () => {
+    first.click("Overprint")
+    second.click("Overprint")
+  })
+
+  shown = lasting_shelf(first, second)
+  expect shown == [[2], [11, 11, 11, 4]] or shown == [[4], [11, 11, 11, 2]]
+}

@@ -84,3 +84,28 @@ test "if there's room for only one of them, the other gets a sheet of its own" {
   shown = lasting_shelf(first, second)
   expect shown == [[2], [11, 11, 11, 4]] or shown == [[4], [11, 11, 11, 2]]
 }
+
+// All that can be done to a print of Nos. 11 and 5, and the layers that it should leave of those.
+table Meanwhile  | buttons: List<Text>                     | left: List<Int> {
+  choose_paper   | ["Indigo"]                              | [11, 5]
+  remove_layer   | ["Remove the top layer"]                | [11]
+  put_layer_back | ["Remove the top layer", "Put it back"] | [11, 5]
+  delete         | ["Delete"]                              | []
+  put_print_back | ["Delete", "Put it back"]               | [11, 5]
+}
+
+test "whatever another tab does to a print meanwhile, only the layers that it removed are gone" {
+  set_time_limit(600s)
+  meanwhile = each(Meanwhile.all)
+  (first, second) = (arrive_with_a_pinch(), arrive_with_a_pinch())
+  print_patterns(first, [11, 5])
+  first.click("Pattern 4")
+  press(second, "Open print 1")
+  at_once([first, second], () => {
+    first.click("Overprint")
+    for button in meanwhile.buttons { press(second, button) }
+  })
+
+  shown = lasting_shelf(first, second)
+  expect shown.map(numbers => numbers.sorted()) == [(meanwhile.left + [4]).sorted()]
+}

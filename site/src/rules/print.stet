@@ -14,6 +14,8 @@ pub table Paper | label: Str {
   cream         | "Cream"
 }
 
+pub Paper is Json
+
 // The grains are packed, since as JSON they'd take six times the room. A layer from before
 // figures were kept has no choice.
 pub data Layer { plate: Plate, choice: Choice? = none, caption: Text, packed: List<u8> }
@@ -56,7 +58,11 @@ fn unpack(bytes: [u8]) -> Grain? {
   }
 }
 
-pub data Print { number: Int, paper: Paper, layers: List<Layer> }
+// The print that a layer was meant for, and when, in milliseconds.
+pub data Onto { print: Text, time: Int }
+
+// An overprint is saved as a print of one layer, which says what it goes onto (see archive.stet).
+pub data Print { number: Int, paper: Paper, layers: List<Layer>, onto: Onto? = none }
   where 1 <= layers.size <= max_layers
 
 pub Print is Json

@@ -30,7 +30,8 @@ fn shelf_of(tab: BrowserTab) -> List<List<Int>> {
 }
 
 // A test's step waits for the disk, so two tabs would never cross. With the disk full, each goes on
-// without hearing of the other, and they then save in this order.
+// without hearing of the other, and they then save in this order. A removal gets through a full
+// disk, but the other tab only learns of it at a reload.
 fn at_once(tabs: [BrowserTab], steps: fn()) {
   for tab in tabs { tab.set_storage_full(true) }
   steps()
@@ -45,14 +46,12 @@ fn save_again(tab: BrowserTab) {
   for button in ["Keep a print", "Cream", "Delete"] { press(tab, button) }
 }
 
-// What both tabs show, which a reload mustn't change.
-fn lasting_shelf(first: BrowserTab, second: BrowserTab) -> List<List<Int>> {
-  shown = shelf_of(first)
-  expect shelf_of(second) == shown
-  second.reload()
+// What a tab shows, which the other has to show too after a reload.
+fn lasting_shelf(tab: BrowserTab, other: BrowserTab) -> List<List<Int>> {
+  other.reload()
   wait(500ms)
-  expect shelf_of(second) == shown
-  shown
+  expect shelf_of(other) == shelf_of(tab)
+  shelf_of(tab)
 }
 
 test "two tabs that overprint together both keep their layers" {
@@ -66,6 +65,7 @@ test "two tabs that overprint together both keep their layers" {
     second.click("Overprint")
   })
 
+  expect shelf_of(first) == shelf_of(second)
   shown = lasting_shelf(first, second)
   expect shown == [[11, 11, 4, 2]] or shown == [[11, 11, 2, 4]]
 }
@@ -76,13 +76,15 @@ test "if there's room for only one of them, the other gets a sheet of its own" {
   print_patterns(first, [11, 11, 11])
   first.click("Pattern 4")
   second.click("Pattern 2")
-  at_once([first, second], () => {
-    first.click("Overprint")
+  at_once([second, first], () => {
+    press(first, "Overprint")
     second.click("Overprint")
   })
 
-  shown = lasting_shelf(first, second)
-  expect shown == [[2], [11, 11, 11, 4]] or shown == [[4], [11, 11, 11, 2]]
+  expect second.has_text(css("body"), "Its print is full or gone, so that layer is now Print 2.")
+  expect not first.has_text(css("body"), "Its print is full or gone")
+  expect shelf_of(first) == shelf_of(second)
+  expect lasting_shelf(first, second) == [[2], [11, 11, 11, 4]]
 }
 
 // All that can be done to a print of Nos. 11 and 5, and the layers that it should leave of those.
@@ -106,6 +108,21 @@ test "whatever another tab does to a print meanwhile, only the layers that it re
     for button in meanwhile.buttons { press(second, button) }
   })
 
-  shown = lasting_shelf(first, second)
+  shown = lasting_shelf(second, first)
   expect shown.map(numbers => numbers.sorted()) == [(meanwhile.left + [4]).sorted()]
+}
+
+test "choosing a paper doesn't bring back what another tab has just removed" {
+  set_time_limit(240s)
+  button = each("Remove the top layer", "Delete")
+  (first, second) = (arrive_with_a_pinch(), arrive_with_a_pinch())
+  print_patterns(first, [11, 5])
+  for tab in [first, second] { press(tab, "Open print 1") }
+  at_once([first, second], () => {
+    press(first, button)
+    press(second, "Indigo")
+  })
+
+  left: List<List<Int>> = if button == "Delete" { [] } else { [[11]] }
+  expect lasting_shelf(first, second) == left
 }

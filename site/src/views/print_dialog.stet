@@ -73,7 +73,9 @@ view Afterthoughts(id: Str, sheet: Print) {
         <Icon name={icons.layers}/>"Remove the top layer"
       </button>
     }
-    <button class="ghost" on.click={delete(id, sheet)}><Icon name={icons.trash_2}/>"Delete"</button>
+    <button class="ghost" on.click={delete(id, sheet.number)}>
+      <Icon name={icons.trash_2}/>"Delete"
+    </button>
   </div>
 }
 
@@ -91,21 +93,17 @@ action lift(id: Text, layer: Layer, paper: Paper) {
   overlap if running
 
   shelf.lift_top_layer(id)
-  if not await toasts.show_with_button("Layer removed", "Put it back") { return }
-  home = shelf.add_layer(id, layer, paper)
-  if home != id {
-    toasts.show(
-      "Its print is full or gone, so that layer is now Print {shelf.prints[home].number}."
-    )
+  if await toasts.show_with_button("Layer removed", "Put it back") {
+    shelf.add_layer(id, layer, paper)
   }
 }
 
-action delete(id: Text, sheet: Print) {
+action delete(id: Text, number: Int) {
   overlap if running
 
-  shelf.delete(id)
-  if await toasts.show_with_button("Print {sheet.number} deleted", "Put it back") {
-    shelf.restore(id, sheet)
+  records = shelf.delete(id)
+  if await toasts.show_with_button("Print {number} deleted", "Put it back") {
+    shelf.restore(records)
   }
 }
 

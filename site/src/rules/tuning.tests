@@ -1,6 +1,7 @@
 import ./grid { Point }
 import ./outline { Shape }
 import ./plate { Plate }
+import ./presets { Preset }
 
 expect nearly_match(400, 412) and nearly_match(412, 400)
 expect not nearly_match(400, 413) and not nearly_match(413, 400)
@@ -50,4 +51,19 @@ test "a blend sounds both of its notes, each by its share" {
   expect tuning.notes() == [Note { hertz: 323, share: 100 }]
   tuning.set_blend(Blend { partner: 2, share: 30 })
   expect tuning.notes() == [Note { hertz: 323, share: 70 }, Note { hertz: 327, share: 30 }]
+}
+
+test "a blend of twins sounds as either does alone, whatever its mix and Flip" {
+  var tuning = Tuning(Spectrum.of(Plate()), 1)
+  expect tuning.notes() == [Note { hertz: 350, share: 100 }]
+  for (share, is_flipped) in [(50, false), (50, true), (30, false), (0, true), (100, false)] {
+    tuning.set_blend(Blend { partner: 2, share, is_flipped })
+    expect tuning.blend is not none and tuning.notes() == [Note { hertz: 350, share: 100 }]
+  }
+}
+
+test "the Fiddle's Nos. 6 and 7 beat five times a second" {
+  var tuning = Tuning(Spectrum.of(Preset.fiddle.plate()), 5)
+  tuning.set_blend(Blend { partner: 6 })
+  expect tuning.notes() == [Note { hertz: 426, share: 50 }, Note { hertz: 431, share: 50 }]
 }

@@ -121,6 +121,19 @@ spec fn Tuning.is_still_in(self, rank: Rank, node: grid.Node) -> Bool {
 pub data Note { hertz: u16, share: Percent }
 
 pub fn Tuning.notes(self) -> List<Note> {
+  // Two notes at one pitch could cancel each other, so each pitch is sounded once.
+  claim every later, note in result {
+    every earlier in 0..later { result[earlier].hertz != note.hertz }
+  }
+
+  // Together they're as strong as one pattern, and each pattern's share is at its own pitch.
+  claim result.sum(note => note.share) == 100
+  spec partner_share = @blend?.share else 0
+  claim result.any(note => note.hertz == @hertz(@chosen) and note.share >= 100 - partner_share)
+  claim if @blend is some(blend) {
+    result.any(note => note.hertz == @hertz(blend.partner) and note.share >= blend.share)
+  }
+
   blend = @blend else return [Note { hertz: @hertz(@chosen), share: 100 }]
   [
     Note { hertz: @hertz(@chosen), share: 100 - blend.share },

@@ -134,11 +134,15 @@ pub fn Tuning.notes(self) -> List<Note> {
     result.any(note => note.hertz == @hertz(blend.partner) and note.share >= blend.share)
   }
 
-  blend = @blend else return [Note { hertz: @hertz(@chosen), share: 100 }]
-  [
-    Note { hertz: @hertz(@chosen), share: 100 - blend.share },
-    Note { hertz: @hertz(blend.partner), share: blend.share },
-  ]
+  own = @hertz(@chosen)
+  if @blend is some(blend) and @hertz(blend.partner) != own {
+    [
+      Note { hertz: own, share: 100 - blend.share },
+      Note { hertz: @hertz(blend.partner), share: blend.share },
+    ]
+  } else {
+    [Note { hertz: own, share: 100 }]
+  }
 }
 
 // As in "No. 4 · 470 Hz", or for a blend "Nos. 4 + 5 · 470 and 472 Hz · 30% No. 5".

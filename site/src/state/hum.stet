@@ -11,7 +11,7 @@ const glide = 0.04
 
 type Voice { tone: OscillatorNode, volume: GainNode }
 
-// There's a voice for each pattern of a blend, so two that nearly match are heard to beat.
+// There's a voice for each pitch of a blend, so two that nearly match are heard to beat.
 type Speaker { context: AudioContext, voices: List<Voice> }
 
 pub var is_on = false

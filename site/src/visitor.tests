@@ -74,6 +74,13 @@ pub fn has_blended_square(tab: BrowserTab) -> Bool {
     and is_on(tab, "Flip")
 }
 
+// The Drum at "Nos. 2 + 3 · 350 Hz · 50% No. 3".
+pub fn blend_the_drum(tab: BrowserTab) {
+  start_from(tab, "Drum")
+  tab.click("Pattern 2")
+  tab.click("Blend with No. 3")
+}
+
 // The Drum at "No. 6 · 505 Hz".
 pub fn ring_the_drum(tab: BrowserTab) {
   start_from(tab, "Drum")

@@ -1,16 +1,10 @@
 import test_tabs { BrowserTab, open_blank_tab }
 import ../visitor {
-  arrive, blend_the_square, caption, has_blended_square, has_ringing_drum, is_on, redo,
+  arrive, blend_the_drum, blend_the_square, caption, has_blended_square, has_ringing_drum, is_on, redo,
   ring_the_drum, start_from, undo, wait_for_patterns, warnings,
 }
 
 with test_tabs
-
-fn blend_the_drum(tab: BrowserTab) {
-  start_from(tab, "Drum")
-  tab.click("Pattern 2")
-  tab.click("Blend with No. 3")
-}
 
 test "Undo brings back a blend that a dial ended, even before the dial's patterns have come" {
   set_time_limit(120s)

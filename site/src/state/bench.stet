@@ -53,7 +53,12 @@ pub fn end_turn() { @turning = none }
 pub fn choose(choice: Choice) { @choice = choice }
 
 pub fn bring_back(figure: Figure) {
-  if figure == @current { return }
+  // That's no step, but its patterns may not have come yet.
+  if figure == @current {
+    @comebacks += 1
+    return
+  }
+
   before = (@current, @history)
   begin_step()
   put_back(figure)

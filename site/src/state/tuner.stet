@@ -11,6 +11,10 @@ pub var latest: Tuning? = none
 pub live is_current = @latest is some(latest) and latest.spectrum.plate == bench.plate
 pub live heights = @latest?.heights()
 
+// How far bench.comebacks had counted when the latest patterns came.
+var comebacks_answered = 0
+pub live is_coming_back = @comebacks_answered != bench.comebacks
+
 // This lets each answer finish, rather than restarting, so that patterns keep coming while a dial
 // is being turned. It starts over only when a whole figure comes back, since an answer for an
 // earlier plate could end that figure's blend.
@@ -40,6 +44,7 @@ fn tune(take spectrum: Spectrum) -> Blend? {
   tuning = Tuning.of(spectrum, wanted)
   bench.choose(tuning.choice())
   @latest = tuning
+  @comebacks_answered = bench.comebacks
   if bench.choice == wanted { none } else { wanted.blend }
 }
 
@@ -61,9 +66,14 @@ pub fn choose(rank: Rank) {
   }
 }
 
-pub fn set_blend(blend: Blend) {
+// With none, this ends the blend. It does nothing and returns false while a figure is coming back,
+// since the blend that's showing is then another figure's.
+pub fn set_blend(blend: Blend?) -> ignorable Bool {
+  if @is_coming_back { return false }
   if edit @latest is some(latest) {
-    latest.set_blend(blend)
+    if blend is some(wanted) { latest.set_blend(wanted) } else { latest.choose(latest.chosen) }
     bench.choose(latest.choice())
   }
+
+  true
 }

@@ -8,7 +8,7 @@ import ../state/tuner
 pub view Blender(tuning: Tuning) {
   partners = tuning.partners()
 
-  <div class="blender">
+  <div class="blender" class.stale={tuner.is_coming_back}>
     if partners.is_empty() {
       <p class="hint">
         "No. {tuning.chosen + 1} stands alone. Patterns blend only if their frequencies are within "
@@ -38,18 +38,12 @@ pub view Blender(tuning: Tuning) {
 }
 
 fn toggle(tuning: Tuning, partner: Rank) {
-  if tuning.blend?.partner == partner {
-    tuner.choose(tuning.chosen)
-  } else {
-    tuner.set_blend(Blend { partner })
-  }
-
-  tray.knock()
+  blend: Blend? = if tuning.blend?.partner == partner { none } else { Blend { partner } }
+  if tuner.set_blend(blend) { tray.knock() }
 }
 
 fn flip(blend: Blend) {
-  tuner.set_blend(Blend { ..blend, is_flipped: not blend.is_flipped })
-  tray.knock()
+  if tuner.set_blend(Blend { ..blend, is_flipped: not blend.is_flipped }) { tray.knock() }
 }
 
 view Mixer(blend: Blend) {

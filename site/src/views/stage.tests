@@ -1,5 +1,6 @@
 import math { tau }
 import test_tabs { BrowserTab, css, wait }
+import ../rules/sand { Pigment }
 import ../visitor { arrive, caption, color, sand_near, start_from, wait_for_patterns }
 
 with test_tabs
@@ -54,4 +55,34 @@ test "on a phone, a pin that was moved can be seen once the sand has settled on 
   start_from(tab, "Shield")
   fill_and_settle(tab)
   for (x, y) in shield_pins { expect stands_out(tab, x, y) }
+}
+
+test "with a tool that works on pins, every pin stands out from a heap of any color" {
+  set_time_limit(240s)
+  tab = arrive()
+  start_from(tab, "Shield")
+  for pigment in Pigment.all {
+    tab.click("Tip it off")
+    tab.click(pigment.label)
+    for (x, y) in shield_pins {
+      tab.point_at(css("#hand"), x, y)
+      tab.pointer_down()
+      wait(500ms)
+      tab.pointer_up()
+    }
+
+    heaps = shield_pins.map(((x, y)) => sand_near(tab, x, y))
+    expect heaps.all(heap => not heap.is_empty())
+    for tool in pin_tools {
+      tab.click(tool)
+      for (x, y) in shield_pins { expect stands_out(tab, x, y) }
+    }
+
+    // No grain has moved for that, and with the other tools the sand is on top again.
+    expect shield_pins.map(((x, y)) => sand_near(tab, x, y)) == heaps
+    for tool in ["Punch", "Pour"] {
+      tab.click(tool)
+      expect not stands_out(tab, 40.0, 24.0)
+    }
+  }
 }

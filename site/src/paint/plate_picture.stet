@@ -10,6 +10,9 @@ const warm = Color.hex(0x5b3a35)
 const cool = Color.hex(0x24475c)
 const chalk = Color.hex(0xf3e6c8)
 
+// This is under half the least distance between two pins.
+const collar_radius = 1.6
+
 // A thumbnail has its still lines drawn in. On the full-size plate, that's left to the sand.
 pub table Style | resolution: Int | has_lines: Bool | tint: F64 | boldness: F64 {
   full_size     | 160             | false           | 0.6       | 1.0
@@ -17,11 +20,7 @@ pub table Style | resolution: Int | has_lines: Bool | tint: F64 | boldness: F64 
 }
 
 pub fn paint(canvas: HTMLCanvasElement, plate: Plate, heights: Field?, style: Style) {
-  pen = canvas.get_context("2d") else return
-  scale = F64(canvas.width) / grid.width
-  pen.set_transform(scale, 0, 0, scale, 0, 0)
-  pen.clear_rect(0, 0, grid.width, grid.width)
-
+  pen = wipe(canvas) else return
   edges = Path2D(edge_path(plate))
   pen.save()
   pen.clip(edges, :evenodd)
@@ -34,6 +33,28 @@ pub fn paint(canvas: HTMLCanvasElement, plate: Plate, heights: Field?, style: St
   pen.stroke(edges)
   if plate.rim == :clamped { paint_clamp(pen, plate, style) }
   paint_pins(pen, plate, style)
+}
+
+// Paints the pins alone, to go over the sand. A dark collar sets each one off from any color.
+pub fn paint_raised_pins(canvas: HTMLCanvasElement, plate: Plate) {
+  pen = wipe(canvas) else return
+  pen.fill_style = "#100f0e"
+  for pin in plate.standing_pins() {
+    pen.begin_path()
+    pen.arc(pin.column, pin.row, collar_radius, 0, tau)
+    pen.fill()
+  }
+
+  paint_pins(pen, plate, :full_size)
+}
+
+// Returns a pen that measures in cells.
+fn wipe(canvas: HTMLCanvasElement) -> CanvasRenderingContext2D? {
+  pen = try canvas.get_context("2d")
+  scale = F64(canvas.width) / grid.width
+  pen.set_transform(scale, 0, 0, scale, 0, 0)
+  pen.clear_rect(0, 0, grid.width, grid.width)
+  pen
 }
 
 // The rim and the open holes, as an SVG path.

@@ -1,8 +1,10 @@
 // The full-size plate.
 import browser
 import icons { Icon }
+import ../paint/plate_picture
 import ../paint/sand_picture
 import ../state/bench
+import ../state/hand
 import ../state/hum
 import ../state/tray
 import ../state/tuner
@@ -32,6 +34,7 @@ pub view Stage() {
         size={1200}
       />
       <SandCanvas/>
+      if hand.tool is :pin | :move | :remove { <PinCanvas/> }
       <HandLayer/>
     </div>
   </section>
@@ -58,4 +61,17 @@ view SandCanvas() {
     aria-hidden="true"
     on.mount={@easel = sand_picture.Easel.of(element)}
   ></canvas>
+}
+
+// Sand gathers on a pin, and would hide it from the tools that need to find it.
+view PinCanvas() {
+  var target: HTMLCanvasElement? = none
+
+  task paint {
+    restart on @target, bench.plate
+
+    if @target is some(target) { plate_picture.paint_raised_pins(target, bench.plate) }
+  }
+
+  <canvas width="1200" height="1200" aria-hidden="true" on.mount={@target = element}></canvas>
 }

@@ -82,7 +82,7 @@ test "with a tool that works on pins, every pin stands out from a heap of any co
     expect shield_pins.map(((x, y)) => sand_near(tab, x, y)) == heaps
     for tool in ["Punch", "Pour"] {
       tab.click(tool)
-      expect not stands_out(tab, 40.0, 24.0)
+      expect not stands_out(tab, 26.0, 48.0)
     }
   }
 }

@@ -88,3 +88,29 @@ test "every control is in sight as the keyboard comes to it, from either side" {
     }
   }
 }
+
+// Whether all of a control is in the window, and clear of the plate if it isn't part of it.
+fn is_in_sight(tab: test_tabs.BrowserTab, target: Str, height: Int) -> Bool {
+  box = tab.bounding_box(target)
+  -1.0 < box.y
+    and box.y + box.height < F64(height) + 1.0
+    and not box.overlaps(tab.bounding_box(css(".stage")))
+}
+
+const punch_choices: List<Text> = ["Small", "Medium", "Large", "Once", "Mirrored", "All round"]
+
+test "on a phone on its side, Punch's choices are in sight with the tools, and as they're tabbed to" {
+  set_time_limit(120s)
+  tab = arrive()
+  tab.click("Punch")
+  for (width, height) in [(740, 360), (720, 360), (844, 300)] {
+    tab.resize(width, height)
+    tab.focus("Remove")
+    for choice in punch_choices {
+      tab.press("tab")
+      expect tab.is_focused(choice) and is_in_sight(tab, choice, height)
+    }
+
+    for control in punch_choices + ["Punch"] { expect is_in_sight(tab, control, height) }
+  }
+}

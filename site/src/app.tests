@@ -1,4 +1,4 @@
-import test_tabs { css, open_tab, wait }
+import test_tabs { BoundingBox, BrowserTab, css, open_tab, wait }
 import ./visitor { arrive, caption, color, frequencies, start_from, tally }
 
 with test_tabs
@@ -37,7 +37,7 @@ test "the page fits a phone and a tablet, and the plate stays in sight" {
   }
 }
 
-fn has_line(tab: test_tabs.BrowserTab, number: Int, x: F64, y: F64) -> Bool {
+fn has_line(tab: BrowserTab, number: Int, x: F64, y: F64) -> Bool {
   color(tab, ".patterns li:nth-child({number}) canvas", x, y).g > 150
 }
 
@@ -60,10 +60,19 @@ test "whatever is pressed, the page keeps going and the grains add up" {
   expect lying + spilled == poured
 }
 
-fn is_focus_under_plate(tab: test_tabs.BrowserTab) -> Bool {
-  is_outside_scene = tab.count(css(".scene :focus")) == 0
-  is_outside_scene and tab.bounding_box(css(":focus")).overlaps(tab.bounding_box(css(".scene")))
+// Whether all of a control is in the window, and clear of the plate. On a phone, the plate is on a
+// band that runs right across.
+fn is_in_sight(tab: BrowserTab, target: Str, width: Int, height: Int) -> Bool {
+  box = tab.bounding_box(target)
+  is_in_window = -1.0 < box.y and box.y + box.height < F64(height) + 1.0
+  cover = tab.bounding_box(css(if width <= 672 { ".scene" } else { ".stage" }))
+  is_in_window and (not box.overlaps(cover) or target == focused and is_focus_in_scene(tab))
 }
+
+// A dial's focus is on a slider that's out of sight, so it's the dial that has to be seen.
+const focused = css(".knob:focus-within, :focus:not(.sr-only)")
+
+fn is_focus_in_scene(tab: BrowserTab) -> Bool { tab.count(css(".scene :focus")) > 0 }
 
 test "on a laptop at double zoom, tabbing back to a color doesn't leave it under the plate" {
   set_time_limit(120s)
@@ -71,30 +80,31 @@ test "on a laptop at double zoom, tabbing back to a color doesn't leave it under
   tab.resize(640, 400)
   tab.focus("Keep a print")
   for _ in 0..3 { tab.press("shift+tab") }
-  expect tab.is_focused("Jade") and not is_focus_under_plate(tab)
+  expect tab.is_focused("Jade") and is_in_sight(tab, focused, 640, 400)
 }
 
-test "every control is in sight as the keyboard comes to it, from either side" {
-  set_time_limit(240s)
-  (width, height) = each((360, 740), (640, 400), (820, 600), (1280, 500))
+fn tab_through(width: Int, height: Int) {
   tab = arrive()
+  tab.click("Punch")
   tab.resize(width, height)
   for (from, key, to) in [("Flower", "tab", "Copy link"), ("Copy link", "shift+tab", "Flower")] {
     tab.focus(from)
     while not tab.is_focused(to) {
       tab.press(key)
-      box = tab.bounding_box(css(":focus"))
-      expect 0.0 < box.y + box.height / 2.0 < F64(height) and not is_focus_under_plate(tab)
+      expect is_in_sight(tab, focused, width, height)
     }
   }
 }
 
-// Whether all of a control is in the window, and clear of the plate if it isn't part of it.
-fn is_in_sight(tab: test_tabs.BrowserTab, target: Str, height: Int) -> Bool {
-  box = tab.bounding_box(target)
-  -1.0 < box.y
-    and box.y + box.height < F64(height) + 1.0
-    and not box.overlaps(tab.bounding_box(css(".stage")))
+test "every control is in sight as the keyboard comes to it, from either side" {
+  set_time_limit(480s)
+  (width, height) = each((360, 740), (640, 400), (820, 600), (1280, 500))
+  tab_through(width, height)
+}
+
+test "so it is in the shortest window of each layout" {
+  set_time_limit(480s)
+  tab_through(each(320, 672, 673, 1089), 300)
 }
 
 const punch_choices: List<Text> = ["Small", "Medium", "Large", "Once", "Mirrored", "All round"]
@@ -108,9 +118,42 @@ test "on a phone on its side, Punch's choices are in sight with the tools, and a
     tab.focus("Remove")
     for choice in punch_choices {
       tab.press("tab")
-      expect tab.is_focused(choice) and is_in_sight(tab, choice, height)
+      expect tab.is_focused(choice) and is_in_sight(tab, choice, width, height)
     }
 
-    for control in punch_choices + ["Punch"] { expect is_in_sight(tab, control, height) }
+    for control in punch_choices + ["Punch"] { expect is_in_sight(tab, control, width, height) }
+  }
+}
+
+fn bottom(box: BoundingBox) -> F64 { box.y + box.height }
+
+// The sizes are on both sides of each change of layout.
+test "in any window, by mouse or finger, a tool's choices are within half a window of the tools" {
+  set_time_limit(480s)
+  tab = test_tabs.open_blank_tab()
+  if each(false, true) { tab.add_touch_screen() }
+  tab.visit("/")
+  for tool in ["Punch", "Pin", "Remove"] {
+    tab.click(tool)
+    for width in [320, 672, 673, 760, 820, 1088, 1089, 1400] {
+      for height in [300, 416, 417, 600] {
+        tab.resize(width, height)
+        tools = tab.bounding_box(css(".toolbar > .segmented"))
+        choices = tab.bounding_boxes(css(".options button"))
+        lowest = choices.map(bottom).max() else panic("there are choices")
+        plate = tab.bounding_box(css(".stage"))
+        expect plate.width > 120.0 and (plate.width - plate.height).abs() < 1.0
+        if width <= 672 {
+          // They scroll by, and have to fit between the plate and the window's foot.
+          room = F64(height) - tab.bounding_box(css(".scene")).height
+          expect lowest - tools.y <= F64(height) / 2.0 and lowest - choices[0].y <= room
+        } else {
+          // They stay put, so no scroll would bring them any nearer.
+          for box in choices + [tools] {
+            expect 0.0 <= box.y and bottom(box) <= F64(height) and not box.overlaps(plate)
+          }
+        }
+      }
+    }
   }
 }

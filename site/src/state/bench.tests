@@ -1,7 +1,7 @@
 import test_tabs { BrowserTab, open_blank_tab }
 import ../visitor {
-  arrive, blend_the_drum, blend_the_square, caption, has_blended_square, has_ringing_drum, is_on, redo,
-  ring_the_drum, start_from, undo, wait_for_patterns, warnings,
+  arrive, blend_the_drum, blend_the_square, caption, has_blended_square, has_ringing_drum, is_on,
+  redo, ring_the_drum, start_from, undo, wait_for_patterns, warnings,
 }
 
 with test_tabs

@@ -1,6 +1,9 @@
 .knob { position: relative; display: grid; justify-items: center; padding-bottom: 0.2rem; border-radius: var(--radius) }
 .knob:has(:focus-visible) { outline: 2px solid var(--brass) }
 
+/* The slider is the size of its dial, so that the focus scrolls all of that into sight. */
+input { inset: 0; width: 100%; height: 100%; margin: 0 }
+
 svg { width: 4.6rem; fill: none; stroke-linecap: round; cursor: grab; touch-action: none; user-select: none }
 svg:active { cursor: grabbing }
 

@@ -1,8 +1,8 @@
-.scene { display: grid; justify-items: center; gap: 0.25rem }
+.scene { display: flex; flex-direction: column; align-items: center; gap: 0.25rem; min-height: 0; container-type: inline-size }
 .heading { display: flex; align-items: center; gap: 0.4rem; padding-left: 2rem }
 .caption { font: italic 1.1rem / 1.1 var(--font-heading); text-align: center; text-wrap: balance }
 
-.stage { position: relative; width: min(100%, var(--stage-size)); aspect-ratio: 1 }
+.stage { position: relative; height: min(100cqw, var(--stage-size)); min-height: 0; aspect-ratio: 1 }
 .stage > :global(*) { position: absolute; inset: 0; width: 100%; height: 100% }
 
 @media (max-width: 42rem) {

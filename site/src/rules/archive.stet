@@ -16,29 +16,58 @@ pub type Archive {
   // The id of the print that each record is part of, from the bottom up.
   homes: Map<Text, Text>,
 }
+  // Each record's layers are on the print that it's part of.
+  claim every key, id in @homes {
+    @records.has(key) and @prints.has(id) and holds(@prints[id], @records[key])
+  }
+  claim every id, _ in @prints { @homes.has(id) }
 
 // A print has the paper that it began on, unless `papers` gives another.
 pub fn Archive.of(take records: Map<Text, Print>, papers: Map<Text, Paper>) -> Archive {
-  var prints = Map<Text, Print>(), homes = Map<Text, Text>()
-
-  // The overprints come last, in the order that they were made.
-  for key in records.keys().sorted_by(key => (time_of(records[key]), copy key)) {
-    record = records[key]
-    if record.onto is some(onto)
-        and record.layers is [layer]
-        and edit prints.get(onto.print) is some(sheet)
-        and sheet.has_room() {
-      sheet.overprint(layer)
-      homes[key] = onto.print
-    } else {
-      // This may be a stray: an overprint that found its print full or gone.
-      number = if record.onto is none { record.number } else { number_after(prints) }
-      prints[key] = Print { ..record, number, paper: papers.get(key) else record.paper, onto: none }
-      homes[key] = key
-    }
+  // Every layer that's saved is on some print, whatever it was meant for.
+  claim every _, record in records {
+    any _, sheet in result.prints { holds(sheet, record) }
   }
 
-  Archive { records, prints, homes }
+  // The overprints come last, in the order that they were made.
+  keys = records.keys().sorted_by(key => (time_of(records[key]), copy key))
+  var archive = Archive { records, prints: Map(), homes: Map() }
+  for done, key in keys {
+    invariant identical(archive.records, old records)
+    invariant every other: Text { archive.homes.has(other) == keys[..done].has(other) }
+
+    archive.place(key, papers.get(key))
+  }
+
+  archive
+}
+
+fn Archive.place(edit self, key: Text, paper: Paper?) {
+  proved require @records.has(key) and not @homes.has(key)
+  claim identical(@records, old @records)
+  claim every other: Text {
+    @homes.has(other) == (other == key or (old @homes).has(other))
+  }
+
+  record = @records[key]
+  if record.onto is some(onto)
+      and record.layers is [layer]
+      and edit @prints.get(onto.print) is some(sheet)
+      and sheet.has_room() {
+    sheet.overprint(layer)
+    @homes[key] = onto.print
+  } else {
+    // This may be a stray: an overprint that found its print full or gone.
+    number = if record.onto is none { record.number } else { number_after(@prints) }
+    @prints[key] = Print { ..record, number, paper: paper else record.paper, onto: none }
+    @homes[key] = key
+  }
+}
+
+spec fn holds(sheet: Print, record: Print) -> Bool {
+  every layer in record.layers {
+    any found in sheet.layers { identical(found, layer) }
+  }
 }
 
 fn time_of(record: Print) -> Int { record.onto?.time else 0 }

@@ -33,7 +33,6 @@ pub fn Archive.of(take records: Map<Text, Print>, papers: Map<Text, Paper>) -> A
   keys = records.keys().sorted_by(key => (time_of(records[key]), copy key))
   var archive = Archive { records, prints: Map(), homes: Map() }
   for done, key in keys {
-    invariant identical(archive.records, old records)
     invariant every other: Text { archive.homes.has(other) == keys[..done].has(other) }
 
     archive.place(key, papers.get(key))

@@ -1,5 +1,5 @@
 import test_tabs { BoundingBox, BrowserTab, css, open_tab, wait }
-import ./visitor { arrive, caption, color, frequencies, start_from, tally }
+import ./visitor { arrive, caption, color, frequencies, is_off, is_on, start_from, tally }
 
 with test_tabs
 
@@ -16,12 +16,12 @@ test "a dozen patterns are offered, and the caption names the one that's chosen"
 test "the sound is off until it's asked for" {
   set_time_limit(120s)
   tab = open_tab("/")
-  expect tab.attribute("Sound", "aria-pressed") == "false"
+  expect is_off(tab, "Sound")
   tab.click("Sound")
   wait(100ms)
-  expect tab.attribute("Sound", "aria-pressed") == "true"
+  expect is_on(tab, "Sound")
   tab.click("Sound")
-  expect tab.attribute("Sound", "aria-pressed") == "false"
+  expect is_off(tab, "Sound")
 }
 
 test "the page fits a phone and a tablet, and the plate stays in sight" {

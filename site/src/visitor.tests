@@ -2,12 +2,31 @@
 import test_tabs { BrowserTab, css, open_blank_tab, wait }
 
 // The sand moves as far at this frame rate as at a faster one, for a third of the work.
-pub fn arrive(address: Str = "/", browser: Str = "tab") -> BrowserTab {
+fn new_tab(browser: Str = "tab") -> BrowserTab {
   tab = open_blank_tab(browser: browser)
   tab.set_frame_rate(20)
+  tab
+}
+
+pub fn arrive(address: Str = "/", browser: Str = "tab") -> BrowserTab {
+  tab = new_tab(browser: browser)
   tab.visit(address)
   wait_for_patterns()
   tab
+}
+
+// The text may have been saved for a new visit, or by this tab for a reload. Its patterns have yet
+// to come.
+pub fn open_with_saved(text: Str, is_reload: Bool = false) -> BrowserTab {
+  tab = new_tab()
+  if is_reload { tab.store(:session, "tab-plate", text) } else { tab.store(:local, "plate", text) }
+  tab.visit("/")
+  tab
+}
+
+pub fn reload(tab: BrowserTab) {
+  tab.reload()
+  wait_for_patterns()
 }
 
 // A worker takes 10 ms in a test.
@@ -93,6 +112,11 @@ pub fn has_ringing_drum(tab: BrowserTab) -> Bool {
 
 pub fn is_on(tab: BrowserTab, button: Str) -> Bool {
   tab.attribute(button, "aria-pressed") == "true"
+}
+
+// A button that can't be switched on is neither on nor off.
+pub fn is_off(tab: BrowserTab, button: Str) -> Bool {
+  tab.attribute(button, "aria-pressed") == "false"
 }
 
 pub fn undo(tab: BrowserTab) {

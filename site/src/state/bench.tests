@@ -1,7 +1,9 @@
-import test_tabs { BrowserTab, open_blank_tab }
+import random
+import test_tabs
 import ../visitor {
-  arrive, blend_the_drum, blend_the_square, caption, has_blended_square, has_ringing_drum, is_on,
-  redo, ring_the_drum, start_from, undo, wait_for_patterns, warnings,
+  arrive, blend_the_drum, blend_the_square, caption, has_blended_square, has_plate_at,
+  has_ringing_drum, is_off, is_on, open_with_saved, redo, reload, ring_the_drum, start_from, undo,
+  wait_for_patterns, warnings,
 }
 
 with test_tabs
@@ -66,9 +68,50 @@ test "a figure that was left before its blend could end comes back alone, and th
     == ["Nos. 2 and 3 don't match closely enough to blend, so No. 2 is shown alone."]
 }
 
-fn reload(tab: BrowserTab) {
-  tab.reload()
+test "the plate outlasts a reload, and another tab's changes don't disturb it" {
+  set_time_limit(120s)
+  (tab, other) = (arrive(), arrive())
+  tab.type("Twist", "30")
   wait_for_patterns()
+  expect other.value("Twist") == "0"
+  tab.reload()
+  expect tab.value("Twist") == "30"
+}
+
+test "a reload brings back this tab's plate, though another tab changed its own since" {
+  set_time_limit(120s)
+  (tab, other) = (arrive(), arrive())
+  tab.type("Twist", "30")
+  start_from(other, "Drum")
+  tab.reload()
+  expect tab.value("Twist") == "30" and tab.value("Petals") == "45"
+  expect is_on(arrive(), "Drum")
+}
+
+type Errand = turn | reload | reopen
+
+test "a tab keeps its plate until it's closed, and a new one begins with the last that was changed" {
+  set_time_limit(240s)
+  var rng = random.new(each(1, 2))
+  var tabs = [arrive(), arrive()], twists = [0, 0], last_changed = 0
+  for step in 1..=15 {
+    i = rng.below(2)
+    match Errand.all[rng.below(3)] {
+      :turn => {
+        tabs[i].type("Twist", "{step}")
+        twists[i] = step
+        last_changed = step
+      }
+      :reload => tabs[i].reload()
+      :reopen => {
+        tabs[i].close()
+        tabs[i] = arrive()
+        twists[i] = last_changed
+      }
+    }
+
+    for j, tab in tabs { expect tab.value("Twist") == "{twists[j]}" }
+  }
 }
 
 test "each tab keeps its whole figure, and a new visit begins with the one that was changed last" {
@@ -91,15 +134,8 @@ const old_drum = `{"shape":{"sides":4,"corners":0,"petals":0,"twist":0,"waist":0
 
 test "a plate that was saved before figures were opens on No. 11" {
   set_time_limit(120s)
-  tab = open_blank_tab()
   is_reload = each(false, true)
-  if is_reload {
-    tab.store(:session, "tab-plate", old_drum)
-  } else {
-    tab.store(:local, "plate", old_drum)
-  }
-
-  tab.visit("/")
+  tab = open_with_saved(old_drum, is_reload: is_reload)
   wait_for_patterns()
   expect is_on(tab, "Drum") and caption(tab).starts_with("No. 11 ·")
 
@@ -109,18 +145,31 @@ test "a plate that was saved before figures were opens on No. 11" {
 
 test "a saved blend that isn't on offer comes back alone, and the page says why" {
   set_time_limit(120s)
-  tab = open_blank_tab()
-  tab.store(
-    :local,
-    "plate",
-    `{"stet_version":2,"plate":{},"choice":{"chosen":5,"blend":{"partner":0}}}`,
-  )
-
-  tab.visit("/")
+  tab = open_with_saved(`{"stet_version":2,"plate":{},"choice":{"chosen":5,"blend":{"partner":0}}}`)
   wait_for_patterns()
   expect has_ringing_drum(tab)
   expect warnings(tab)
     == ["Nos. 6 and 1 don't match closely enough to blend, so No. 6 is shown alone."]
   reload(tab)
   expect has_ringing_drum(tab) and warnings(tab).is_empty()
+}
+
+test "a saved plate that makes no sense is passed over" {
+  set_time_limit(120s)
+  tab = open_with_saved(`{"shape":{"sides":0}}`, is_reload: each(false, true))
+  expect is_on(tab, "Flower")
+}
+
+fn with_holes_at(columns: [Int]) -> Text {
+  holes = columns.map(x => `{"center":{"x":` + "{x}" + `,"y":40},"size":"large"}`)
+  `{"holes":[` + holes.join(",") + "]}"
+}
+
+test "a saved plate whose holes overlap is passed over, and one whose holes don't is used" {
+  set_time_limit(120s)
+  is_reload = each(false, true)
+  var tab = open_with_saved(with_holes_at([30, 50]), is_reload: is_reload)
+  expect is_off(tab, "Flower") and not has_plate_at(tab, 30.0, 40.0)
+  tab = open_with_saved(with_holes_at([30, 44]), is_reload: is_reload)
+  expect is_on(tab, "Flower") and has_plate_at(tab, 30.0, 40.0)
 }

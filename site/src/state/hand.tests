@@ -4,13 +4,13 @@ import ../rules/figure { Figure }
 import ../rules/outline { Shape }
 import ../rules/repeat { Spot }
 import ../visitor {
-  arrive, caption, click_plate, copy_link, frequencies, has_plate_at, is_on, open_elsewhere, redo,
-  start_from, tally, undo, wait_for_patterns,
+  arrive, caption, click_plate, copy_link, frequencies, has_plate_at, is_on, open_elsewhere,
+  open_with_saved, redo, reload, start_from, tally, undo, wait_for_patterns,
 }
 
 with test_tabs
 
-// As in the ticket, places here are in cells from the middle of the plate.
+// Places here are in cells from the middle of the plate.
 type Place = (F64, F64)
 
 fn point_at(tab: BrowserTab, place: Place) {
@@ -96,8 +96,7 @@ test "a hole that's taken by its edge goes as far as the hand does, and is saved
   expect saved_plate(tab).holes == [Hole { center: Point { x: 50.0, y: 45.0 }, size: :medium }]
   expect has_plate_at(tab, 30.0, 40.0) and not has_plate_at(tab, 50.0, 45.0)
   expect frequencies(tab)[..3] == [223, 340, 353]
-  tab.reload()
-  wait_for_patterns()
+  reload(tab)
   expect frequencies(tab)[..3] == [223, 340, 353]
 }
 
@@ -373,10 +372,7 @@ fn fullest_plate() -> Plate {
 test "a hole moves on a plate that's full of moved holes, and its link still fits" {
   set_time_limit(120s)
   var expected = fullest_plate()
-  tab = test_tabs.open_blank_tab()
-  tab.set_frame_rate(20)
-  tab.store(:local, "plate", json.encode(expected))
-  tab.visit("/")
+  tab = open_with_saved(json.encode(expected))
   tab.click("Move")
   drag(tab, (17.0, 15.0), (30.0, 20.0))
   wait_for_patterns()

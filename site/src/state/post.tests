@@ -6,9 +6,9 @@ import ../rules/presets { Preset }
 import ../rules/sand { Pigment }
 import ../rules/tuning { Blend, Choice }
 import ../visitor {
-  arrive, blend_the_square, caption, click_plate, frequencies, open_elsewhere, path_of,
-  has_blended_square, has_ringing_drum, is_on, redo, ring_the_drum, start_from, tally, undo,
-  wait_for_patterns, warnings,
+  arrive, blend_the_square, caption, click_plate, frequencies, has_blended_square, has_ringing_drum,
+  is_on, open_elsewhere, open_with_saved, path_of, redo, reload, ring_the_drum, start_from, tally,
+  undo, wait_for_patterns, warnings,
 }
 
 with test_tabs
@@ -44,8 +44,7 @@ test "a link is one step to undo, and then leaves the address bar" {
   redo(tab)
   expect has_blended_square(tab)
   tab.click("Pattern 4")
-  tab.reload()
-  wait_for_patterns()
+  reload(tab)
   expect is_on(tab, "Square") and caption(tab) == "No. 4 · 203 Hz"
 }
 
@@ -99,8 +98,7 @@ test "a link's blend that isn't on offer is left out, and is no step if nothing 
   reason = "Nos. 4 and 5 don't match closely enough to blend, so No. 4 is shown alone."
   follow(tab, address)
   expect caption(tab) == "No. 4 · 203 Hz" and warnings(tab) == [reason] and tab.is_enabled("Undo")
-  tab.reload()
-  wait_for_patterns()
+  reload(tab)
   follow(tab, address, each(Way.all))
   expect caption(tab) == "No. 4 · 203 Hz" and warnings(tab) == [reason] and tab.is_disabled("Undo")
 }
@@ -208,9 +206,7 @@ test "a full plate's link has every mark where it was, dashed or not" {
 
 test "a plate that was edited by hand gets no link that would open as another" {
   set_time_limit(120s)
-  tab = test_tabs.open_blank_tab()
-  tab.store(:local, "plate", `{"holes":[{"center":{"x":47.5,"y":40},"size":"large"}]}`)
-  tab.visit("/")
+  tab = open_with_saved(`{"holes":[{"center":{"x":47.5,"y":40},"size":"large"}]}`)
   wait_for_patterns()
   tab.click("Copy link")
   expect tab.copied() is none and warnings(tab) == ["This plate has a hole that no link can hold."]

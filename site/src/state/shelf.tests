@@ -1,5 +1,5 @@
 import test_tabs { BrowserTab, css, wait }
-import ../visitor { arrive, click_plate, press, start_from }
+import ../visitor { arrive, click_plate, press, reload, start_from }
 
 with test_tabs
 
@@ -48,8 +48,7 @@ fn save_again(tab: BrowserTab) {
 
 // What a tab shows, which the other has to show too after a reload.
 fn lasting_shelf(tab: BrowserTab, other: BrowserTab) -> List<List<Int>> {
-  other.reload()
-  wait(500ms)
+  reload(other)
   expect shelf_of(other) == shelf_of(tab)
   shelf_of(tab)
 }

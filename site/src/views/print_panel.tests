@@ -1,8 +1,8 @@
 import test_tabs { BrowserTab, TestColor, css, wait }
 import ../rules/link { Link }
 import ../visitor {
-  open_elsewhere, arrive, caption, click_plate, has_ringing_drum, is_on, ring_the_drum, start_from,
-  layers, patterns, press, tally, undo, wait_for_patterns,
+  arrive, caption, click_plate, has_ringing_drum, is_on, layers, open_elsewhere, patterns, press,
+  reload, ring_the_drum, start_from, tally, undo, wait_for_patterns,
 }
 
 with test_tabs
@@ -37,8 +37,7 @@ test "a print and its paper outlast a reload, and it downloads as a large PNG" {
   tab.click("Keep a print")
   tab.click("Cream")
   wait(500ms)
-  tab.reload()
-  wait(500ms)
+  reload(tab)
   tab.click("Open print 1")
   expect print_color(tab, -8.0, -8.0) == TestColor { r: 0xf3, g: 0xea, b: 0xd6, a: 255 }
   tab.click("Download")
@@ -87,7 +86,7 @@ test "an overprint goes on the newest print, and can be taken off again" {
   press(tab, "Close")
   press(tab, "Open print 1")
   press(tab, "Use this figure again")
-  expect tab.attribute("Flower", "aria-pressed") == "true"
+  expect is_on(tab, "Flower")
 }
 
 test "a deleted print can be put back, even after another has taken its number" {
@@ -164,7 +163,7 @@ test "a layer that's put back after its print has filled up gets a sheet of its 
   expect tab.is_visible("Its print is full or gone, so that layer is now Print 2.")
   tab.click("Close")
   press(tab, "Open print 2")
-  expect patterns(tab) == ["No. 4"] and tab.attribute("Indigo", "aria-pressed") == "true"
+  expect patterns(tab) == ["No. 4"] and is_on(tab, "Indigo")
 }
 
 fn patterns_on_shelf(tab: BrowserTab) -> List<Text> {
@@ -205,8 +204,7 @@ test "whatever is done meanwhile, taking up every offer to put back loses no lay
   position = each("nth-child", "nth-last-child")
   offer = css(":{position}(1 of [data-kind]:has(button ~ button)) button", text: "Put it back")
   while tab.count(css("button", text: "Put it back")) > 0 { press(tab, offer) }
-  tab.reload()
-  wait(500ms)
+  reload(tab)
   expect patterns_on_shelf(tab) == made
 }
 
@@ -228,8 +226,7 @@ fn print_fiddle_and_drum(tab: BrowserTab) {
   for button in ["Tip it off", "Rose"] { tab.click(button) }
   click_plate(tab, 40.0, 20.0)
   press(tab, "Overprint")
-  tab.reload()
-  wait(500ms)
+  reload(tab)
 }
 
 test "each layer brings back its own figure, as one step if that changes anything" {
@@ -274,8 +271,7 @@ test "an older layer keeps its caption, downloads, and offers only its plate" {
   set_time_limit(120s)
   tab = arrive()
   tab.store_file("prints/old", old_print.bytes)
-  tab.reload()
-  wait(500ms)
+  reload(tab)
   tab.click("Tip it off")
   click_plate(tab, 40.0, 20.0)
   tab.click("Pattern 1")

@@ -1,5 +1,4 @@
-import random
-import test_tabs { BrowserTab, css, open_blank_tab }
+import test_tabs { css }
 import ../visitor { arrive, frequencies, has_plate_at, start_from, tally, wait_for_patterns }
 
 with test_tabs
@@ -74,78 +73,4 @@ test "a turn that's interrupted is a step of its own" {
   expect tab.value("Twist") == "68"
   tab.press("ctrl+z")
   expect tab.value("Twist") == "67"
-}
-
-test "the plate outlasts a reload, and another tab's changes don't disturb it" {
-  set_time_limit(120s)
-  (tab, other) = (arrive(), arrive())
-  tab.type("Twist", "30")
-  wait_for_patterns()
-  expect other.value("Twist") == "0"
-  tab.reload()
-  expect tab.value("Twist") == "30"
-}
-
-test "a reload brings back this tab's plate, though another tab changed its own since" {
-  set_time_limit(120s)
-  (tab, other) = (arrive(), arrive())
-  tab.type("Twist", "30")
-  start_from(other, "Drum")
-  tab.reload()
-  expect tab.value("Twist") == "30" and tab.value("Petals") == "45"
-  expect arrive().attribute("Drum", "aria-pressed") == "true"
-}
-
-type Errand = turn | reload | reopen
-
-test "a tab keeps its plate until it's closed, and a new one begins with the last that was changed" {
-  set_time_limit(240s)
-  var rng = random.new(each(1, 2))
-  var tabs = [arrive(), arrive()], twists = [0, 0], last_changed = 0
-  for step in 1..=15 {
-    i = rng.below(2)
-    match Errand.all[rng.below(3)] {
-      :turn => {
-        tabs[i].type("Twist", "{step}")
-        twists[i] = step
-        last_changed = step
-      }
-      :reload => tabs[i].reload()
-      :reopen => {
-        tabs[i].close()
-        tabs[i] = arrive()
-        twists[i] = last_changed
-      }
-    }
-
-    for j, tab in tabs { expect tab.value("Twist") == "{twists[j]}" }
-  }
-}
-
-// The plate may have been saved for a new visit, or by this tab for a reload.
-fn open_with_saved(is_reload: Bool, text: Str) -> BrowserTab {
-  tab = open_blank_tab()
-  if is_reload { tab.store(:session, "tab-plate", text) } else { tab.store(:local, "plate", text) }
-  tab.visit("/")
-  tab
-}
-
-test "a saved plate that makes no sense is passed over" {
-  set_time_limit(120s)
-  tab = open_with_saved(each(false, true), `{"shape":{"sides":0}}`)
-  expect tab.attribute("Flower", "aria-pressed") == "true"
-}
-
-fn with_holes_at(columns: [Int]) -> Text {
-  holes = columns.map(x => `{"center":{"x":` + "{x}" + `,"y":40},"size":"large"}`)
-  `{"holes":[` + holes.join(",") + "]}"
-}
-
-test "a saved plate whose holes overlap is passed over, and one whose holes don't is used" {
-  set_time_limit(120s)
-  is_reload = each(false, true)
-  var tab = open_with_saved(is_reload, with_holes_at([30, 50]))
-  expect tab.attribute("Flower", "aria-pressed") == "false" and not has_plate_at(tab, 30.0, 40.0)
-  tab = open_with_saved(is_reload, with_holes_at([30, 44]))
-  expect tab.attribute("Flower", "aria-pressed") == "true" and has_plate_at(tab, 30.0, 40.0)
 }

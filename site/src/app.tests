@@ -102,7 +102,7 @@ test "every control is in sight as the keyboard comes to it, from either side" {
   tab_through(width, height)
 }
 
-test "so it is in the shortest window of each layout" {
+test "every control is in sight as the keyboard comes to it, in the shortest window of each layout" {
   set_time_limit(480s)
   tab_through(each(320, 672, 673, 1089), 300)
 }

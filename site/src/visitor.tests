@@ -1,5 +1,6 @@
 // What the page tests share: ways to use the page, and to read it back.
 import test_tabs { BrowserTab, css, open_blank_tab, wait }
+import ./rules/link { square_fragment }
 
 // The sand moves as far at this frame rate as at a faster one, for a third of the work.
 fn new_tab(browser: Str = "tab") -> BrowserTab {
@@ -86,6 +87,9 @@ pub fn blend_the_square(tab: BrowserTab) {
   tab.click("Flip")
 }
 
+// A link to the same figure.
+pub const square_link = "/#" + square_fragment
+
 pub fn has_blended_square(tab: BrowserTab) -> Bool {
   is_on(tab, "Square")
     and caption(tab) == "Nos. 10 − 11 · 431 Hz · 30% No. 11"
@@ -159,5 +163,35 @@ pub fn press(tab: BrowserTab, button: Str) {
 
 pub fn layers(tab: BrowserTab) -> List<Text> { tab.texts(css(".layers p")) }
 
-// The patterns that the open print's layers were made with.
-pub fn patterns(tab: BrowserTab) -> List<Text> { layers(tab).map(layer => layer.cut_text(" ·").0) }
+// The numbers of the patterns that the open print's layers were made with.
+pub fn patterns(tab: BrowserTab) -> List<Int> { layers(tab).map(layer => pattern_in(layer)) }
+
+// The same for each print on the shelf, from the newest to the oldest.
+pub fn shelf_of(tab: BrowserTab) -> List<List<Int>> {
+  List.filled_by(tab.count(css(".shelf li")), i => {
+    captions = tab.name_of(css(".shelf li:nth-child({i + 1}) canvas")).split_text(", under ").list()
+    captions.map(it => pattern_in(it))
+  })
+}
+
+fn pattern_in(text: Str) -> Int {
+  text.cut_text(" ·").0.strip_prefix("No. ")?.to_int() else panic("{text}")
+}
+
+// The Drum with a pinch of sand, which is much quicker to print than a plateful.
+pub fn arrive_with_a_pinch() -> BrowserTab {
+  tab = arrive()
+  start_from(tab, "Drum")
+  tab.click("Tip it off")
+  click_plate(tab, 40.0, 20.0)
+  tab
+}
+
+// Starts a print with the first of these patterns, overprints it with the rest, and closes it.
+pub fn print_patterns(tab: BrowserTab, numbers: [Int]) {
+  for i, number in numbers {
+    tab.click("Pattern {number}")
+    press(tab, if i == 0 { "Keep a print" } else { "Overprint" })
+    press(tab, "Close")
+  }
+}

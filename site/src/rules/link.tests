@@ -90,15 +90,20 @@ test "any figure that a visitor makes comes back from its link, and not from a p
   for size in 1..text.size { expect is_refused(text[..size]) }
 }
 
-fn square_link() -> Link {
+fn blended_square() -> Link {
   choice = Choice { chosen: 9, blend: Blend { partner: 10, share: 30, is_flipped: true } }
   Link { figure: Figure { plate: Preset.square.plate(), choice }, colors: [:saffron, :coral] }
 }
 
+// The page tests open this one.
+pub const square_fragment = "figure=BGQAZABkAQkCCh4CAQABAigo1b8e8384"
+
+expect written(blended_square()) == square_fragment
+
 fn is_refused(fragment: Str) -> Bool { is_link(fragment) and Link.read(fragment) is none }
 
 test "a link that's cut short anywhere, or has any one character changed, is refused" {
-  text = written(each(square_link(), fullest_link(1), moved_link()))
+  text = written(each(blended_square(), fullest_link(1), moved_link()))
   for at in 0..text.size {
     if at > 0 { expect is_refused(text[..at]) }
     for byte in u8(' ')..=u8('~') {
@@ -136,7 +141,7 @@ test "a well-formed link is refused if its marks crowd each other, or there are 
 
 test "whatever a byte of a well-formed link is, it's refused or can be sent on" {
   set_time_limit(120s)
-  shield = Link { ..square_link(), figure: Figure.first_on(Preset.shield.plate()) }
+  shield = Link { ..blended_square(), figure: Figure.first_on(Preset.shield.plate()) }
   bytes = each(shield, moved_link()).pack() else panic("a visitor could make it")
   for at in 0..bytes.size {
     for byte in 0..=255 {

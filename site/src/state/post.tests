@@ -7,8 +7,8 @@ import ../rules/sand { Pigment }
 import ../rules/tuning { Blend, Choice }
 import ../visitor {
   arrive, blend_the_square, caption, click_plate, frequencies, has_blended_square, has_ringing_drum,
-  is_on, open_elsewhere, open_with_saved, path_of, redo, reload, ring_the_drum, start_from, tally,
-  undo, wait_for_patterns, warnings,
+  is_on, open_elsewhere, open_with_saved, path_of, redo, reload, ring_the_drum, square_link,
+  start_from, tally, undo, wait_for_patterns, warnings,
 }
 
 with test_tabs
@@ -18,15 +18,11 @@ fn link_to(preset: Preset, choice: Choice, colors: List<Pigment> = []) -> Text {
   "/#{fragment else panic("it's a preset")}"
 }
 
-fn square_link() -> Text {
-  link_to(:square, Choice { chosen: 9, blend: Blend { partner: 10, share: 30, is_flipped: true } })
-}
-
 // A link is pasted into the address bar of a tab that has the page open, or else it loads the page.
-type Way = pasted | loaded
+type Entry = pasted | loaded
 
-fn follow(tab: BrowserTab, address: Str, way: Way = :pasted) {
-  if way == :loaded { tab.visit("/?elsewhere") }
+fn follow(tab: BrowserTab, address: Str, entry: Entry = :pasted) {
+  if entry == :loaded { tab.visit("/?elsewhere") }
   tab.visit(address)
   wait_for_patterns()
 }
@@ -36,7 +32,7 @@ test "a link is one step to undo, and then leaves the address bar" {
   tab = arrive()
   ring_the_drum(tab)
   tab.click("Sprinkle all over")
-  follow(tab, square_link(), each(Way.all))
+  follow(tab, square_link, each(Entry.all))
   expect has_blended_square(tab) and tally(tab).2 == 32_000 and tab.address() == "/"
   expect warnings(tab).is_empty()
   undo(tab)
@@ -64,7 +60,7 @@ test "a damaged link is refused, and the page goes on as it would have without i
   ring_the_drum(tab)
   tab.reload()
   tab.click("Tip it off")
-  whole = square_link()
+  whole = square_link
   for i, damaged in [
     whole[..whole.size - 1],
     whole[..5],
@@ -87,7 +83,7 @@ test "an address that isn't a link is left alone, and a link leaves the rest of 
   tab = arrive()
   follow(tab, "/?from=ada#top")
   expect warnings(tab).is_empty() and tab.address() == "/?from=ada#top"
-  follow(tab, "/?from=ada{square_link()[1..]}")
+  follow(tab, "/?from=ada{square_link[1..]}")
   expect has_blended_square(tab) and tab.address() == "/?from=ada"
 }
 
@@ -99,7 +95,7 @@ test "a link's blend that isn't on offer is left out, and is no step if nothing 
   follow(tab, address)
   expect caption(tab) == "No. 4 · 203 Hz" and warnings(tab) == [reason] and tab.is_enabled("Undo")
   reload(tab)
-  follow(tab, address, each(Way.all))
+  follow(tab, address, each(Entry.all))
   expect caption(tab) == "No. 4 · 203 Hz" and warnings(tab) == [reason] and tab.is_disabled("Undo")
 }
 
@@ -117,7 +113,7 @@ test "a link closes the print that's open, and leaves it on the shelf" {
   tab.click("Keep a print")
   wait(500ms)
   expect tab.is_visible("Print 1")
-  follow(tab, square_link())
+  follow(tab, square_link)
   expect has_blended_square(tab)
     and not tab.is_visible("Print 1")
     and tab.is_enabled("Open print 1")

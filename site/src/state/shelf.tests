@@ -1,33 +1,7 @@
 import test_tabs { BrowserTab, css, wait }
-import ../visitor { arrive, click_plate, press, reload, start_from }
+import ../visitor { arrive_with_a_pinch, press, print_patterns, reload, shelf_of }
 
 with test_tabs
-
-// A pinch of sand is much quicker to print than a plateful.
-fn arrive_with_a_pinch() -> BrowserTab {
-  tab = arrive()
-  start_from(tab, "Drum")
-  tab.click("Tip it off")
-  click_plate(tab, 40.0, 20.0)
-  tab
-}
-
-// Starts a print with the first of these patterns, and overprints it with the rest.
-fn print_patterns(tab: BrowserTab, numbers: [Int]) {
-  for i, number in numbers {
-    tab.click("Pattern {number}")
-    press(tab, if i == 0 { "Keep a print" } else { "Overprint" })
-    press(tab, "Close")
-  }
-}
-
-// The numbers of each print's patterns, from the newest print to the oldest.
-fn shelf_of(tab: BrowserTab) -> List<List<Int>> {
-  List.filled_by(tab.count(css(".shelf li")), i => {
-    captions = tab.name_of(css(".shelf li:nth-child({i + 1}) canvas")).split_text(", under ").list()
-    captions.map(it => it.cut_text(" ·").0.replace("No. ", "").to_int() else panic("{it}"))
-  })
-}
 
 // A test's step waits for the disk, so two tabs would never cross. With the disk full, each goes on
 // without hearing of the other, and they then save in this order. A removal gets through a full
@@ -87,7 +61,7 @@ test "if there's room for only one of them, the other gets a sheet of its own" {
 }
 
 // All that can be done to a print of Nos. 11 and 5, and the layers that it should leave of those.
-table Meanwhile  | buttons: List<Text>                     | left: List<Int> {
+table Revision   | buttons: List<Text>                     | left: List<Int> {
   choose_paper   | ["Indigo"]                              | [11, 5]
   remove_layer   | ["Remove the top layer"]                | [11]
   put_layer_back | ["Remove the top layer", "Put it back"] | [11, 5]
@@ -97,18 +71,18 @@ table Meanwhile  | buttons: List<Text>                     | left: List<Int> {
 
 test "whatever another tab does to a print meanwhile, only the layers that it removed are gone" {
   set_time_limit(600s)
-  meanwhile = each(Meanwhile.all)
+  revision = each(Revision.all)
   (first, second) = (arrive_with_a_pinch(), arrive_with_a_pinch())
   print_patterns(first, [11, 5])
   first.click("Pattern 4")
   press(second, "Open print 1")
   at_once([first, second], () => {
     first.click("Overprint")
-    for button in meanwhile.buttons { press(second, button) }
+    for button in revision.buttons { press(second, button) }
   })
 
   shown = lasting_shelf(second, first)
-  expect shown.map(numbers => numbers.sorted()) == [(meanwhile.left + [4]).sorted()]
+  expect shown.map(numbers => numbers.sorted()) == [(revision.left + [4]).sorted()]
 }
 
 test "choosing a paper doesn't bring back what another tab has just removed" {

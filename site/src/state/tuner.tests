@@ -1,13 +1,10 @@
 import test_tabs { BrowserTab }
 import ../visitor {
   arrive, blend_the_drum, blend_the_square, caption, copy_link, has_blended_square, is_on, path_of,
-  press, start_from, undo, wait_for_patterns, warnings,
+  press, square_link, start_from, undo, wait_for_patterns, warnings,
 }
 
 with test_tabs
-
-// The Square at "Nos. 10 − 11 · 431 Hz · 30% No. 11".
-const square_link = "/#figure=BGQAZABkAQkCCh4CAQABAigo1b8e8384"
 
 fn work(tab: BrowserTab, control: Str) {
   if control == "Mix" { tab.type("Mix", "80") } else { tab.click(control) }
@@ -43,6 +40,7 @@ test "Flip just after Undo doesn't lose the figure that's coming back" {
   expect has_blended_square(tab)
 }
 
+// The ways that a figure can come back.
 type Way = link | link_that_changes_nothing | undo | redo | layer
 
 // Leaves the Drum's blend showing, with the Square's on its way back. Returns the Square's caption.

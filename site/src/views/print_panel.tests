@@ -1,8 +1,9 @@
 import test_tabs { BrowserTab, TestColor, css, wait }
 import ../rules/link { Link }
 import ../visitor {
-  arrive, caption, click_plate, has_ringing_drum, is_on, layers, open_elsewhere, patterns, press,
-  reload, ring_the_drum, start_from, tally, undo, wait_for_patterns,
+  arrive, arrive_with_a_pinch, caption, click_plate, has_ringing_drum, is_on, layers,
+  open_elsewhere, patterns, press, print_patterns, reload, ring_the_drum, shelf_of, start_from,
+  tally, undo, wait_for_patterns,
 }
 
 with test_tabs
@@ -138,63 +139,42 @@ fn overprint_pattern(tab: BrowserTab, number: Int) {
   press(tab, "Overprint")
 }
 
-// A pinch of sand is much quicker to print than a plateful.
-fn open_print_of(tab: BrowserTab, layer_count: Int) {
-  tab.click("Tip it off")
-  tab.click("Pattern 1")
-  click_plate(tab, 40.0, 40.0)
-  press(tab, "Keep a print")
-  for number in 2..=layer_count {
-    tab.click("Close")
-    overprint_pattern(tab, number)
-  }
-}
-
 test "a layer that's put back after its print has filled up gets a sheet of its own" {
   set_time_limit(120s)
-  tab = arrive()
-  open_print_of(tab, 4)
+  tab = arrive_with_a_pinch()
+  print_patterns(tab, [1, 2, 3, 4])
+  press(tab, "Open print 1")
   press(tab, "Indigo")
   press(tab, "Remove the top layer")
   tab.click("Close")
   overprint_pattern(tab, 5)
   press(tab, "Put it back")
-  expect patterns(tab) == ["No. 1", "No. 2", "No. 3", "No. 5"]
+  expect patterns(tab) == [1, 2, 3, 5]
   expect tab.is_visible("Its print is full or gone, so that layer is now Print 2.")
   tab.click("Close")
   press(tab, "Open print 2")
-  expect patterns(tab) == ["No. 4"] and is_on(tab, "Indigo")
-}
-
-fn patterns_on_shelf(tab: BrowserTab) -> List<Text> {
-  var found = List<Text>()
-  for number in 1..=tab.count(css(".shelf li")) {
-    press(tab, "Open print {number}")
-    found += patterns(tab)
-    press(tab, "Close")
-  }
-
-  found.sorted()
+  expect patterns(tab) == [4] and is_on(tab, "Indigo")
 }
 
 type Meanwhile = overprint | keep | remove_another | delete
 
 test "whatever is done meanwhile, taking up every offer to put back loses no layer" {
   set_time_limit(240s)
-  tab = arrive()
-  open_print_of(tab, 4)
-  var made: List<Text> = ["No. 1", "No. 2", "No. 3", "No. 4"]
+  tab = arrive_with_a_pinch()
+  print_patterns(tab, [1, 2, 3, 4])
+  press(tab, "Open print 1")
+  var made: List<Int> = [1, 2, 3, 4]
   press(tab, "Remove the top layer")
   match each(Meanwhile.all) {
     :overprint => {
       tab.click("Close")
       overprint_pattern(tab, 5)
-      made.push("No. 5")
+      made.push(5)
     }
     :keep => {
       tab.click("Close")
       press(tab, "Keep a print")
-      made.push("No. 4")
+      made.push(4)
     }
     :remove_another => press(tab, "Remove the top layer")
     :delete => press(tab, "Delete")
@@ -205,7 +185,13 @@ test "whatever is done meanwhile, taking up every offer to put back loses no lay
   offer = css(":{position}(1 of [data-kind]:has(button ~ button)) button", text: "Put it back")
   while tab.count(css("button", text: "Put it back")) > 0 { press(tab, offer) }
   reload(tab)
-  expect patterns_on_shelf(tab) == made
+  kept = shelf_of(tab)
+  expect kept.flat_map(numbers => copy numbers).sorted() == made
+  for i, numbers in kept {
+    press(tab, "Open print {kept.size - i}")
+    expect patterns(tab) == numbers
+    press(tab, "Close")
+  }
 }
 
 fn in_layer(number: Int, button: Str) -> Text {

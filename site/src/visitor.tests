@@ -1,6 +1,9 @@
 // What the page tests share: ways to use the page, and to read it back.
+import json
 import test_tabs { BrowserTab, css, open_blank_tab, wait }
+import ./rules/figure { Figure }
 import ./rules/link { square_fragment }
+import ./rules/plate { Plate }
 
 // The sand moves as far at this frame rate as at a faster one, for a third of the work.
 fn new_tab(browser: Str = "tab") -> BrowserTab {
@@ -71,6 +74,13 @@ pub fn start_from(tab: BrowserTab, preset: Str) {
 pub fn has_plate_at(tab: BrowserTab, x: F64, y: F64) -> Bool { color(tab, "#plate", x, y).a == 255 }
 
 pub fn caption(tab: BrowserTab) -> Text { tab.texts(css(".caption"))[0] }
+
+// The line under the tools.
+pub fn advice(tab: BrowserTab) -> Text { tab.texts(css(".advice"))[0] }
+
+pub fn saved_plate(tab: BrowserTab) -> Plate {
+  json.decode_saved<Figure>(tab.stored(:local, "plate") else panic("it's saved")).plate
+}
 
 pub fn click_plate(tab: BrowserTab, x: F64, y: F64) {
   tab.point_at(css("#hand"), x, y)

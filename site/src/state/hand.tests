@@ -1,11 +1,10 @@
 import json
 import test_tabs { BrowserTab, css, wait }
-import ../rules/figure { Figure }
 import ../rules/outline { Shape }
 import ../rules/repeat { Spot }
 import ../visitor {
-  arrive, caption, click_plate, copy_link, frequencies, has_plate_at, is_on, open_elsewhere,
-  open_with_saved, redo, reload, start_from, tally, undo, wait_for_patterns,
+  advice, arrive, caption, click_plate, copy_link, frequencies, has_plate_at, is_on, open_elsewhere,
+  open_with_saved, redo, reload, saved_plate, start_from, tally, undo, wait_for_patterns,
 }
 
 with test_tabs
@@ -47,10 +46,6 @@ fn drag(tab: BrowserTab, from: Place, to: Place) {
   let_go(tab)
 }
 
-fn saved_plate(tab: BrowserTab) -> Plate {
-  json.decode_saved<Figure>(tab.stored(:local, "plate") else panic("it's saved")).plate
-}
-
 // The holes' places, and then the pins'.
 fn places(tab: BrowserTab) -> List<Place> {
   saved_plate(tab).marks().map(mark => (mark.center().x - 40.0, mark.center().y - 40.0))
@@ -63,8 +58,6 @@ fn ring(tab: BrowserTab, target: Str) -> (F64, F64, F64)? {
     ["cx", "cy", "r"].map(name => tab.attribute(css(target), name)?.to_float() else panic("{name}"))
   (sizes[0] - 40.0, sizes[1] - 40.0, sizes[2])
 }
-
-fn advice(tab: BrowserTab) -> Text { tab.texts(css(".advice"))[0] }
 
 const usual_advice = "Drag a hole or a pin to move it. Escape calls it off."
 
@@ -231,6 +224,19 @@ test "a move that's called off changes nothing, even when the finger goes on" {
   }
 
   expect places(tab) == [(0.0, 0.0)] and advice(tab) == usual_advice and is_one_step_from_bare(tab)
+}
+
+test "leaving the window calls a move off, though the button is let go later" {
+  set_time_limit(120s)
+  tab = pinned_drum()
+  carry_to(tab, (0.0, 0.0), (15.0, 0.0))
+  expect ring(tab, ".welcome") == some((15.0, 0.0, 0.9))
+
+  // This takes the focus from the window.
+  tab.hide()
+  tab.show()
+  let_go(tab)
+  expect places(tab) == [(0.0, 0.0)] and frequencies(tab)[..3] == [251, 350, 350]
 }
 
 test "a dial's turn calls a move off and is kept, but a new pattern doesn't" {

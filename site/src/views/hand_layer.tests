@@ -1,5 +1,8 @@
 import test_tabs { css, wait }
-import ../visitor { arrive, click_plate, sand_near, tally }
+import ../rules/grid { Node }
+import ../visitor {
+  arrive, click_plate, frequencies, sand_near, saved_plate, start_from, tally, wait_for_patterns,
+}
 
 with test_tabs
 
@@ -65,4 +68,29 @@ test "the stream follows a drag" {
   wait(1s)
   tab.pointer_up()
   expect sand_near(tab, 65.0, 40.0).size >= 8 and sand_near(tab, 35.0, 40.0).is_empty()
+}
+
+test "the space bar pins the middle if nothing is aimed at, and only a plain press adds a pin" {
+  set_time_limit(120s)
+  tab = arrive()
+  start_from(tab, "Drum")
+  tab.click("Pin")
+
+  // A test can press the right button only in the middle, so it does that while there's room.
+  tab.right_click(css("#hand"))
+  expect saved_plate(tab).pins.is_empty()
+
+  tab.hover("Pin")
+  expect tab.count(css("#hand .dot")) == 0
+  tab.press_in(css("#hand"), "space")
+  wait_for_patterns()
+  pinned = saved_plate(tab)
+  expect pinned.pins == [Node { column: 40, row: 40 }] and frequencies(tab)[..3] == [251, 350, 350]
+
+  tab.key_down("ctrl")
+  click_plate(tab, 55.0, 40.0)
+  tab.key_up("ctrl")
+  expect saved_plate(tab) == pinned and tab.count(css("#hand .dot")) == 1
+  click_plate(tab, 55.0, 40.0)
+  expect saved_plate(tab).pins.size == 2
 }

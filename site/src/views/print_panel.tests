@@ -134,6 +134,18 @@ test "an overprint shows both patterns' lines" {
   expect not has_saffron_near(tab, 25.0, 25.0)
 }
 
+test "a new print is on the paper of the newest, and not on the last that was chosen" {
+  set_time_limit(120s)
+  tab = arrive_with_a_pinch()
+  for button in ["Keep a print", "Cream", "Close", "Keep a print"] { press(tab, button) }
+  expect tab.is_visible("Print 2") and is_on(tab, "Cream")
+  for button in ["Indigo", "Close", "Open print 1", "Charcoal"] { press(tab, button) }
+  expect is_on(tab, "Charcoal")
+  reload(tab)
+  press(tab, "Keep a print")
+  expect tab.is_visible("Print 3") and is_on(tab, "Indigo")
+}
+
 fn overprint_pattern(tab: BrowserTab, number: Int) {
   tab.click("Pattern {number}")
   press(tab, "Overprint")
@@ -248,16 +260,29 @@ test "each layer's link has that layer's figure and colors" {
   expect has_ringing_drum(open_elsewhere(links[1], browser: "another"))
 }
 
-// The page saved this before layers kept their figures. It's one grain on the Drum.
-const old_print = `{"number":1,"paper":"cream","layers":[{"plate":{"shape":{"sides":4,"corners":0,`
-  + `"petals":0,"twist":0,"waist":0,"stretch":0},"rim":"clamped","holes":[],"pins":[]},`
-  + `"caption":"Nos. 2 + 3 · 350 Hz","packed":"KAAoAAUH"}]}`
+// A layer of one grain on the Drum, as the page has saved it. At first, layers kept no choice.
+fn saved_layer(shown: Str, chosen: Int? = none) -> Text {
+  choice = if chosen is some(rank) { `"choice":{"chosen":` + "{rank}" + "}," } else { "" }
+  `{"plate":{"shape":{"sides":4,"corners":0,"petals":0,"twist":0,"waist":0,"stretch":0},`
+    + `"rim":"clamped","holes":[],"pins":[]},`
+    + choice
+    + `"caption":"`
+    + shown
+    + `","packed":"KAAoAAUH"}`
+}
+
+// Older versions saved all of a print as one record.
+fn arrive_with_old_print(paper: Str, saved_layers: [Text]) -> BrowserTab {
+  tab = arrive()
+  record = `{"number":1,"paper":"` + paper + `","layers":[` + saved_layers.join(",") + "]}"
+  tab.store_file("prints/old", record.bytes)
+  reload(tab)
+  tab
+}
 
 test "an older layer keeps its caption, downloads, and offers only its plate" {
   set_time_limit(120s)
-  tab = arrive()
-  tab.store_file("prints/old", old_print.bytes)
-  reload(tab)
+  tab = arrive_with_old_print("cream", [saved_layer("Nos. 2 + 3 · 350 Hz")])
   tab.click("Tip it off")
   click_plate(tab, 40.0, 20.0)
   tab.click("Pattern 1")
@@ -269,4 +294,27 @@ test "an older layer keeps its caption, downloads, and offers only its plate" {
   expect tab.downloads().size == 1
   press(tab, "Use this plate again")
   expect is_on(tab, "Drum") and caption(tab) == "No. 1 · 220 Hz"
+}
+
+test "a print that was saved as one record takes an overprint, and gives up its own layers" {
+  set_time_limit(120s)
+  tab = arrive_with_old_print("indigo", [
+    saved_layer("No. 1 · 220 Hz", chosen: 0),
+    saved_layer("No. 2 · 350 Hz", chosen: 1),
+    saved_layer("No. 4 · 470 Hz", chosen: 3),
+  ])
+
+  start_from(tab, "Drum")
+  overprint_pattern(tab, 6)
+  expect patterns(tab) == [1, 2, 4, 6] and is_on(tab, "Indigo")
+  press(tab, "Close")
+  expect tab.is_enabled("Keep a print") and tab.is_disabled("Overprint")
+  for button in ["Open print 1", "Remove the top layer", "Remove the top layer", "Cream"] {
+    press(tab, button)
+  }
+
+  reload(tab)
+  expect shelf_of(tab) == [[1, 2]]
+  press(tab, "Open print 1")
+  expect is_on(tab, "Cream")
 }

@@ -1,4 +1,4 @@
-import test_tabs { css }
+import test_tabs { BrowserTab, css }
 import ../visitor { arrive, frequencies, has_plate_at, start_from, tally, wait_for_patterns }
 
 with test_tabs
@@ -73,4 +73,24 @@ test "a turn that's interrupted is a step of its own" {
   expect tab.value("Twist") == "68"
   tab.press("ctrl+z")
   expect tab.value("Twist") == "67"
+}
+
+// The angle is in degrees clockwise from straight up. A needle swings 135 to each side.
+fn press_dial(tab: BrowserTab, name: Str, angle: F64) {
+  radians = angle.to_radians()
+  tab.point_at(css("#knob-{name}"), 26.0 * radians.sin(), -26.0 * radians.cos())
+  tab.pointer_down()
+  tab.pointer_up()
+}
+
+test "a dial that turns both ways catches at zero, and one that turns one way doesn't" {
+  set_time_limit(120s)
+  tab = arrive()
+  for (aimed, shown) in [(40.0, "40"), (5.0, "0"), (8.0, "8"), (-5.0, "0")] {
+    press_dial(tab, "twist", 1.35 * aimed)
+    expect tab.value("Twist") == shown
+  }
+
+  press_dial(tab, "waist", 2.7 * 4.0 - 135.0)
+  expect tab.value("Waist") == "4"
 }

@@ -1,7 +1,9 @@
 import test_tabs { BrowserTab, css, wait }
+import ../rules/grid
+import ../rules/plate { Hole }
 import ../visitor {
-  arrive, click_plate, color, frequencies, has_plate_at, sand_near, start_from, tally,
-  wait_for_patterns,
+  arrive, click_plate, color, frequencies, has_plate_at, sand_near, saved_plate, start_from, tally,
+  undo, wait_for_patterns,
 }
 
 with test_tabs
@@ -99,4 +101,48 @@ test "choosing a color goes back to pouring" {
   tab.click("Jade")
   click_plate(tab, 25.0, 40.0)
   expect tally(tab).2 == 32_300 and not has_pin_at(tab, 25.0, 40.0)
+}
+
+test "Remove them all takes every hole and pin, in one step" {
+  set_time_limit(120s)
+  tab = arrive()
+  start_from(tab, "Shield")
+  shield = saved_plate(tab)
+  expect shield.holes.size == 1 and shield.pins.size == 3
+  expect frequencies(tab)[..3] == [328, 438, 438]
+  tab.click("Remove")
+  tab.click("Remove them all")
+  wait_for_patterns()
+  expect saved_plate(tab).marks().is_empty() and frequencies(tab)[..3] == [261, 414, 414]
+  undo(tab)
+  expect saved_plate(tab) == shield and frequencies(tab)[..3] == [328, 438, 438]
+}
+
+test "a ring of pins stops at the sixteenth, says so, and is still one step" {
+  set_time_limit(120s)
+  tab = arrive()
+  start_from(tab, "Drum")
+  tab.type("Sides", "6")
+  for button in ["Pin", "All round"] { tab.click(button) }
+  for (right, count) in [(10.0, 6), (20.0, 12), (30.0, 16)] {
+    click_plate(tab, 40.0 + right, 40.0)
+    expect saved_plate(tab).pins.size == count
+    expect (visitor.advice(tab) == "A plate takes 16 pins at most.") == (count == 16)
+  }
+
+  undo(tab)
+  expect saved_plate(tab).pins.size == 12
+}
+
+test "a ring of holes that would crowd each other is one hole in the middle, with no complaint" {
+  set_time_limit(120s)
+  tab = arrive()
+  start_from(tab, "Drum")
+  tab.type("Sides", "8")
+  for button in ["Punch", "Large", "All round"] { tab.click(button) }
+  click_plate(tab, 62.0, 40.0)
+  wait_for_patterns()
+  expect saved_plate(tab).holes == [Hole { center: grid.center, size: :large }]
+  expect visitor.advice(tab) == "Press on the plate to punch a hole. Sand falls through it."
+  expect frequencies(tab)[..3] == [238, 321, 321]
 }

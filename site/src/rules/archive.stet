@@ -1,16 +1,22 @@
-// How the prints are saved, so that no tab can lose another's layer.
+// Puts the prints together from the saved records, and says which records each step has to save.
+// record.stet explains bases, overprints and strays.
 //
 // Tabs can't take turns at the storage, and of two saves of one record, the later wins. So a new
-// layer always gets a record of its own, and each tab puts the same prints together from those.
-import ./print { Layer, Onto, Paper, Print }
+// layer always gets a record of its own, and no tab can lose another's.
+import ./print { Layer, Paper, Print }
+import ./record { Onto, Record }
 
 // A record to save, or with none, to remove.
-pub data Change { key: Text, record: Print? }
+pub data Change { key: Text, record: Record? }
+
+// What it takes to put a print back: its records by their keys, from the bottom up.
+pub type DeletedPrint { records: List<(Text, Record)> }
 
 pub type Archive {
-  records: Map<Text, Print>,
+  // What's saved, by key.
+  records: Map<Text, Record>,
 
-  // A print's id is the key of its first record.
+  // What's shown, by id. A print's id is the key of the base or the stray that begins it.
   pub readonly prints: Map<Text, Print>,
 
   // The id of the print that each record is part of, from the bottom up.
@@ -23,14 +29,14 @@ pub type Archive {
   claim every id, _ in @prints { @homes.has(id) }
 
 // A print has the paper that it began on, unless `papers` gives another.
-pub fn Archive.of(take records: Map<Text, Print>, papers: Map<Text, Paper>) -> Archive {
+pub fn Archive.of(take records: Map<Text, Record>, papers: Map<Text, Paper>) -> Archive {
   // Every layer that's saved is on some print, whatever it was meant for.
   claim every _, record in records {
     any _, sheet in result.prints { holds(sheet, record) }
   }
 
   // The overprints come last, in the order that they were made.
-  keys = records.keys().sorted_by(key => (time_of(records[key]), copy key))
+  keys = records.keys().sorted_by(key => (records[key].time(), copy key))
   var archive = Archive { records, prints: Map(), homes: Map() }
   for done, key in keys {
     invariant every other: Text { archive.homes.has(other) == keys[..done].has(other) }
@@ -41,6 +47,7 @@ pub fn Archive.of(take records: Map<Text, Print>, papers: Map<Text, Paper>) -> A
   archive
 }
 
+// Lays an overprint on its print, or begins a print with a base or a stray.
 fn Archive.place(edit self, key: Text, paper: Paper?) {
   proved require @records.has(key) and not @homes.has(key)
   claim identical(@records, old @records)
@@ -56,59 +63,58 @@ fn Archive.place(edit self, key: Text, paper: Paper?) {
     sheet.overprint(layer)
     @homes[key] = onto.print
   } else {
-    // This may be a stray: an overprint that found its print full or gone.
-    number = if record.onto is none { record.number } else { number_after(@prints) }
-    @prints[key] = Print { ..record, number, paper: paper else record.paper, onto: none }
+    number = if record.is_base() { record.number } else { number_after(@prints) }
+    @prints[key] = Print { number, paper: paper else record.paper, layers: record.layers }
     @homes[key] = key
   }
 }
 
-spec fn holds(sheet: Print, record: Print) -> Bool {
+spec fn holds(sheet: Print, record: Record) -> Bool {
   every layer in record.layers {
     any found in sheet.layers { identical(found, layer) }
   }
 }
 
-fn time_of(record: Print) -> Int { record.onto?.time else 0 }
-
 fn number_after(prints: Map<Text, Print>) -> Int {
   (prints.map((_, sheet) => sheet.number).max() else 0) + 1
 }
 
-// This goes before every step. Otherwise a stray would change its number as prints came and went,
-// and would leave its sheet as soon as its first print had room.
+// Saves each stray as a base. This goes before every step. Otherwise a stray would change its
+// number as prints came and went, and would leave its sheet as soon as its first print had room.
 pub fn Archive.settle_strays(self) -> List<Change> {
   @prints.keys()
-    .filter(id => @records[id].onto is not none)
-    .map(id => Change { key: id, record: @first_record(id) })
+    .filter(id => not @records[id].is_base())
+    .map(id => Change { key: id, record: @base_of(id) })
 }
 
-// A print's first record, with the number and the paper that it's shown with.
-fn Archive.first_record(self, id: Str) -> Print {
-  Print { ..@prints[id], layers: @records[id].layers }
+// The record that begins a print, as a base with the number and the paper that are shown.
+fn Archive.base_of(self, id: Str) -> Record {
+  Record { number: @prints[id].number, paper: @prints[id].paper, layers: @records[id].layers }
 }
 
 fn Archive.keys_of(self, id: Str) -> List<Text> { @homes.filter((_, home) => home == id).keys() }
 
 // Here and in add_layer, the key has to be one that's never been used.
 pub fn Archive.start_print(self, key: Str, layer: Layer, paper: Paper) -> Change {
-  Change { key, record: Print { number: number_after(@prints), paper, layers: [layer] } }
+  Change { key, record: Record { number: number_after(@prints), paper, layers: [layer] } }
 }
 
 // The layer goes on top, even if the clock has been put back. The paper is for if it strays.
 pub fn Archive.add_layer(self, key: Str, layer: Layer, paper: Paper, id: Str, now: Int) -> Change {
-  latest = @records.map((_, record) => time_of(record)).max() else 0
+  latest = @records.map((_, record) => record.time()).max() else 0
   onto = Onto { print: id, time: max(now, latest + 1) }
-  Change { key, record: Print { number: number_after(@prints), paper, layers: [layer], onto } }
+  Change { key, record: Record { number: number_after(@prints), paper, layers: [layer], onto } }
 }
 
-// The first layer stays. A print that an older version saved has all its layers in one record.
-pub fn Archive.lift_top_layer(self, id: Str) -> List<Change> {
+// The first layer stays.
+pub fn Archive.remove_top_layer(self, id: Str) -> List<Change> {
   top = @keys_of(id).last() else return []
   if top != id { return [Change { key: top, record: none }] }
-  var record = @first_record(id)
-  record.lift_top_layer()
-  [Change { key: id, record }]
+
+  // It has no overprints, but a base that an older version saved may have several layers.
+  var sheet = @prints[id]
+  sheet.remove_top_layer()
+  [Change { key: id, record: Record.base(sheet) }]
 }
 
 // A layer that this tab hasn't heard of yet stays, as a stray.
@@ -116,16 +122,17 @@ pub fn Archive.delete(self, id: Str) -> List<Change> {
   @keys_of(id).map(key => Change { key, record: none })
 }
 
-// What it would take to put a print back, from the bottom up.
-pub fn Archive.records_of(self, id: Str) -> List<(Text, Print)> {
-  @keys_of(id).map(key => (key, if key == id { @first_record(id) } else { @records[key] }))
+// This has to be taken before the print is deleted.
+pub fn Archive.as_deleted(self, id: Str) -> DeletedPrint {
+  records = @keys_of(id).map(key => (key, if key == id { @base_of(id) } else { @records[key] }))
+  DeletedPrint { records }
 }
 
 // Another print may have been given its number since it was deleted.
-pub fn Archive.restore(self, records: [(Text, Print)]) -> List<Change> {
-  records.map(((key, record)) => {
-    is_taken = @prints.any((_, other) => other.number == record.number)
+pub fn Archive.restore(self, deleted: DeletedPrint) -> List<Change> {
+  deleted.records.map(((key, record)) => {
+    is_taken = @prints.any((_, sheet) => sheet.number == record.number)
     number = if is_taken { number_after(@prints) } else { record.number }
-    Change { key, record: Print { ..record, number } }
+    Change { key, record: Record { ..record, number } }
   })
 }

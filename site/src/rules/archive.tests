@@ -3,7 +3,7 @@ import ./plate { Plate }
 fn layer(name: Str) -> Layer { Layer { plate: Plate(), caption: name, packed: [] } }
 
 // One tab's copy of the records. Each layer's key is its caption.
-data Tab { records: Map<Text, Print> = Map() }
+data Tab { records: Map<Text, Record> = Map() }
 
 fn Tab.archive(self) -> Archive { Archive.of(@records, Map()) }
 
@@ -34,7 +34,7 @@ fn Tab.shelf(self) -> List<Text> {
 // An older version saved these as one record.
 fn with_print(names: [Str]) -> Tab {
   var tab = Tab {}
-  tab.records[names[0]] = Print { number: 1, paper: :cream, layers: names.map(name => layer(name)) }
+  tab.records[names[0]] = Record { number: 1, paper: :cream, layers: names.map(it => layer(it)) }
   tab
 }
 
@@ -48,7 +48,7 @@ test "of three layers that are meant for the last place, the first gets it" {
 test "a stray keeps its sheet, its number and its paper, whatever becomes of its first print" {
   var tab = with_print(["a", "b", "c", "d"])
   _ = tab.add("x", "a")
-  _ = tab.step(tab.archive().lift_top_layer("a"))
+  _ = tab.step(tab.archive().remove_top_layer("a"))
   expect tab.shelf() == ["1: a b c", "2: x"]
   _ = tab.step(tab.archive().delete("a"))
   _ = tab.add("y", "x")
@@ -67,14 +67,14 @@ test "a layer goes on top, even if the clock has been put back" {
 test "a print that's put back has its layers in order, and the paper that was chosen" {
   var tab = with_print(["a", "b"])
   _ = tab.add("c", "a")
-  records = Archive.of(tab.records, Map.of_pairs([(Text("a"), Paper.charcoal)])).records_of("a")
+  deleted = Archive.of(tab.records, Map.of_pairs([(Text("a"), Paper.charcoal)])).as_deleted("a")
   _ = tab.step(tab.archive().delete("a"))
   expect tab.records.is_empty()
-  _ = tab.step(tab.archive().restore(records))
+  _ = tab.step(tab.archive().restore(deleted))
   expect tab.shelf() == ["1: a b c"] and tab.archive().prints["a"].paper == :charcoal
 }
 
-type Deed = keep | overprint | lift | delete | delete_and_put_back | save | listen
+type Deed = keep | overprint | remove_layer | delete | delete_and_put_back | save | listen
 type Which = Int where 0 <= it <= 2
 data Turn { tab: Which, deed: Deed, print: Which, now: u8 }
 
@@ -102,8 +102,8 @@ test "however three tabs' steps and saves cross, each layer that nobody removed 
         unsaved[turn.tab] += tab.add(name, id, now: turn.now)
         owed.push(name)
       }
-      :lift => {
-        unsaved[turn.tab] += tab.step(archive.lift_top_layer(id))
+      :remove_layer => {
+        unsaved[turn.tab] += tab.step(archive.remove_top_layer(id))
         if shown is [_, .., top] { owed.retain(it => it != top) }
       }
       :delete => {
@@ -112,7 +112,7 @@ test "however three tabs' steps and saves cross, each layer that nobody removed 
       }
       :delete_and_put_back => {
         unsaved[turn.tab] += tab.step(archive.delete(id))
-        unsaved[turn.tab] += tab.step(tab.archive().restore(archive.records_of(id)))
+        unsaved[turn.tab] += tab.step(tab.archive().restore(archive.as_deleted(id)))
       }
       :save => disk.hear(replace(edit unsaved[turn.tab], []))
       :listen => {

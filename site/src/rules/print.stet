@@ -58,14 +58,9 @@ fn unpack(bytes: [u8]) -> Grain? {
   }
 }
 
-// The print that a layer was meant for, and when, in milliseconds.
-pub data Onto { print: Text, time: Int }
-
-// An overprint is saved as a print of one layer, which says what it goes onto (see archive.stet).
-pub data Print { number: Int, paper: Paper, layers: List<Layer>, onto: Onto? = none }
+// A whole sheet, as it's shown. It's put together from records (archive.stet), and isn't saved.
+pub data Print { number: Int, paper: Paper, layers: List<Layer> }
   where 1 <= layers.size <= max_layers
-
-pub Print is Json
 
 pub fn Print.has_room(self) -> Bool { @layers.size < max_layers }
 pub fn Print.top_layer(self) -> read Layer { @layers[@layers.size - 1] }
@@ -81,6 +76,6 @@ pub fn Print.overprint(edit self, take layer: Layer) {
 }
 
 // The first layer stays.
-pub fn Print.lift_top_layer(edit self) {
+pub fn Print.remove_top_layer(edit self) {
   if @layers.size > 1 { @layers.truncate(@layers.size - 1) }
 }

@@ -1,5 +1,3 @@
-import ./grid
-
 fn drum() -> Figure { Figure.first_on(Plate()) }
 
 fn layer(count: Size) -> Layer {
@@ -9,11 +7,6 @@ fn layer(count: Size) -> Layer {
     pigment: :rose,
     weight: 3,
   }))
-}
-
-test "every grain comes back from a saved print as it lay" (grains: List<Grain>) {
-  saved = json.encode(Print { number: 1, paper: :cream, layers: [Layer.of(drum(), "", grains)] })
-  expect json.decode<Print>(saved).top_layer().grains() == grains
 }
 
 test "a damaged layer gives what it can" (packed: List<u8>) {
@@ -28,20 +21,6 @@ test "a sheet holds from one layer to four" {
   }
 
   expect sheet.grain_count() == 1 + 2 + 3 + 4 and sheet.top_layer().caption == "No. 4"
-  for _ in 0..9 { sheet.lift_top_layer() }
+  for _ in 0..9 { sheet.remove_top_layer() }
   expect sheet.layers == [layer(1)]
-}
-
-test "a saved print isn't read if its plate's pins crowd each other" {
-  pins: List<grid.Node> = [grid.Node { column: 30, row: 40 }, grid.Node { column: 50, row: 40 }]
-  layers: List<Layer> = [Layer.of(Figure.first_on(Plate(pins: pins)), "", [])]
-  saved = json.encode(Print { number: 1, paper: :cream, layers })
-  expect json.try_decode<Print>(saved.replace(`"column":50`, `"column":34`)) is not none
-  expect json.try_decode<Print>(saved.replace(`"column":50`, `"column":31`)) is none
-}
-
-test "a layer's choice comes back from a saved print" (choice: Choice) {
-  made = Figure { plate: Plate(), choice }
-  saved = json.encode(Print { number: 1, paper: :cream, layers: [Layer.of(made, "", [])] })
-  expect json.decode<Print>(saved).top_layer().figure() == made
 }

@@ -2,18 +2,19 @@
 import page
 import storage
 import widgets/toasts
-import ../rules/archive { Archive, Change }
+import ../rules/archive { Archive, Change, DeletedPrint }
 import ../rules/figure { Figure }
-import ../rules/print { Layer, Paper, Print }
+import ../rules/print { Layer, Paper }
+import ../rules/record { Record }
 import ./tray
 import ./tuner
 
-live saved = storage.records<Print>("prints", on.outside_change: follow_other_tab())
+live records = storage.records<Record>("prints", on.outside_change: follow_other_tab())
 
 // A choice of paper is saved apart, so that it can't bring back what another tab has removed.
 live papers = storage.records<Paper>("papers")
-live kept = Archive.of(@saved.all, @papers.all)
-live is_loading = @saved.is_loading or @papers.is_loading
+live kept = Archive.of(@records.all, @papers.all)
+live is_loading = @records.is_loading or @papers.is_loading
 
 pub live prints = @kept.prints
 
@@ -24,7 +25,7 @@ pub live ids = @prints.keys().sorted_by(id => (-@prints[id].number, copy id))
 pub var open_id: Text? = none
 tested claim if @open_id is some(id) { @prints.has(id) }
 
-// The keys of the layers that this tab has added, and that haven't strayed from their prints.
+// The keys of the overprints that this tab has saved, and that haven't strayed.
 var added: List<Text> = []
 
 live newest = @ids.first().map(id => @prints[id])
@@ -40,8 +41,11 @@ fn impression() -> Layer? {
 }
 
 fn save(changes: [Change]) {
-  for Change { key, record } in @kept.settle_strays() + changes {
-    if record is some(sheet) { @saved.set(key, sheet) } else { @saved.remove(key) }
+  for change in @kept.settle_strays() + changes {
+    match change.record {
+      some(record) => @records.set(change.key, record)
+      none => @records.remove(change.key)
+    }
   }
 }
 
@@ -68,6 +72,7 @@ pub fn add_layer(id: Str, layer: Layer, paper: Paper) {
   report_strays()
 }
 
+// An overprint has strayed if its key is now the id of a print.
 fn report_strays() {
   for key in @added {
     if @prints.get(key) is some(sheet) {
@@ -87,15 +92,14 @@ fn follow_other_tab() {
 }
 
 pub fn choose_paper(id: Str, paper: Paper) { @papers.set(id, paper) }
-pub fn lift_top_layer(id: Str) { save(@kept.lift_top_layer(id)) }
+pub fn remove_top_layer(id: Str) { save(@kept.remove_top_layer(id)) }
 
-// Returns what `restore` needs.
-pub fn delete(id: Str) -> List<(Text, Print)> {
+pub fn delete(id: Str) -> DeletedPrint {
   close()
-  records = @kept.records_of(id)
+  deleted = @kept.as_deleted(id)
   save(@kept.delete(id))
   @papers.remove(id)
-  records
+  deleted
 }
 
-pub fn restore(records: [(Text, Print)]) { save(@kept.restore(records)) }
+pub fn restore(deleted: DeletedPrint) { save(@kept.restore(deleted)) }

@@ -69,7 +69,7 @@ view Afterthoughts(id: Str, sheet: Print) {
   }
   <div class="afterthoughts">
     if sheet.layers.size > 1 {
-      <button class="ghost" on.click={lift(id, sheet.top_layer(), sheet.paper)}>
+      <button class="ghost" on.click={remove_layer(id, sheet.top_layer(), sheet.paper)}>
         <Icon name={icons.layers}/>"Remove the top layer"
       </button>
     }
@@ -89,10 +89,10 @@ fn reuse(layer: Layer) {
   shelf.close()
 }
 
-action lift(id: Text, layer: Layer, paper: Paper) {
+action remove_layer(id: Text, layer: Layer, paper: Paper) {
   overlap if running
 
-  shelf.lift_top_layer(id)
+  shelf.remove_top_layer(id)
   if await toasts.show_with_button("Layer removed", "Put it back") {
     shelf.add_layer(id, layer, paper)
   }
@@ -101,9 +101,9 @@ action lift(id: Text, layer: Layer, paper: Paper) {
 action delete(id: Text, number: Int) {
   overlap if running
 
-  records = shelf.delete(id)
+  deleted = shelf.delete(id)
   if await toasts.show_with_button("Print {number} deleted", "Put it back") {
-    shelf.restore(records)
+    shelf.restore(deleted)
   }
 }
 

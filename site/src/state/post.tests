@@ -87,16 +87,47 @@ test "an address that isn't a link is left alone, and a link leaves the rest of 
   expect has_blended_square(tab) and tab.address() == "/?from=ada"
 }
 
+fn link_with_lost_blend() -> Text {
+  link_to(:square, Choice { chosen: 3, blend: Blend { partner: 4 } })
+}
+
 test "a link's blend that isn't on offer is left out, and is no step if nothing else differs" {
   set_time_limit(120s)
   tab = arrive()
-  address = link_to(:square, Choice { chosen: 3, blend: Blend { partner: 4 } })
+  address = link_with_lost_blend()
   reason = "Nos. 4 and 5 don't match closely enough to blend, so No. 4 is shown alone."
   follow(tab, address)
   expect caption(tab) == "No. 4 · 203 Hz" and warnings(tab) == [reason] and tab.is_enabled("Undo")
   reload(tab)
   follow(tab, address, each(Entry.all))
   expect caption(tab) == "No. 4 · 203 Hz" and warnings(tab) == [reason] and tab.is_disabled("Undo")
+}
+
+test "a link that proves to be no step keeps Redo, even if it's opened twice in quick succession" {
+  set_time_limit(120s)
+  tab = arrive()
+  start_from(tab, "Square")
+  tab.click("Pattern 4")
+  start_from(tab, "Drum")
+  tab.click("Undo")
+  for _ in 0..2 { tab.visit(link_with_lost_blend()) }
+  expect tab.is_disabled("Redo")
+  wait_for_patterns()
+  expect caption(tab) == "No. 4 · 203 Hz" and warnings(tab).size == 1 and tab.is_enabled("Redo")
+  undo(tab)
+  expect is_on(tab, "Flower")
+}
+
+test "a link that loses its blend doesn't take back the steps that were made meanwhile" {
+  set_time_limit(120s)
+  tab = arrive()
+  start_from(tab, "Square")
+  tab.click("Pattern 4")
+  tab.visit(link_with_lost_blend())
+  for preset in ["Fiddle", "Square"] { tab.click(preset) }
+  wait_for_patterns()
+  undo(tab)
+  expect is_on(tab, "Fiddle")
 }
 
 test "a link can't blend a pattern with itself" {

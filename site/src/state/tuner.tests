@@ -26,6 +26,7 @@ test "a link's figure outlasts a quick press on Flip, Mix or Blend with, but not
   blend_the_drum(tab)
   tab.visit(square_link)
   tab.click("Pattern 5")
+  expect caption(tab) == "No. 5 · 470 Hz"
   wait_for_patterns()
   expect is_on(tab, "Square") and caption(tab) == "No. 5 · 287 Hz"
 }

@@ -62,9 +62,9 @@ test "a grain on a pin stays there in every pattern, while one elsewhere is move
   surface = plate.surface()
   on_pins = plate.pins.map(pin => Grain(pin.point(), :sky, 0))
   loose = Grain(Point { x: 47.0, y: 29.0 }, :sky, 0)
-  var tuning = Tuning(Spectrum.of(plate), 0)
+  patterns = Frozen.of(Spectrum.of(plate))
   for rank in 0..12 {
-    tuning.choose(rank)
+    tuning = Tuning(patterns, rank)
     var pile = Sand(), dice = Dice(7)
     pile.pour(on_pins + [loose], surface)
     tremor = Tremor.of(plate, tuning, 1.0, 0.05) else panic("they're this plate's patterns")

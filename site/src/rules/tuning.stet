@@ -21,7 +21,8 @@ pub data Blend { partner: Rank, share: Percent = 50, is_flipped: Bool = false }
 pub data Choice { chosen: Rank, blend: Blend? = none }
 
 pub type Tuning {
-  pub readonly spectrum: Spectrum,
+  // The patterns are large, so every tuning of one plate shares them.
+  pub readonly spectrum: Frozen<Spectrum>,
   pub readonly chosen: Rank,
   pub readonly blend: Blend? = none,
 }
@@ -32,7 +33,9 @@ fn can_blend(spectrum: Spectrum, a: Rank, b: Rank) -> Bool {
   a != b and nearly_match(spectrum.patterns[a].hertz, spectrum.patterns[b].hertz)
 }
 
-pub fn Tuning.new(take spectrum: Spectrum, chosen: Rank) -> Tuning { Tuning { spectrum, chosen } }
+pub fn Tuning.new(take spectrum: Frozen<Spectrum>, chosen: Rank) -> Tuning {
+  Tuning { spectrum, chosen }
+}
 
 pub fn Tuning.hertz(self, rank: Rank) -> u16 { @spectrum.patterns[rank].hertz }
 
@@ -54,14 +57,6 @@ pub fn Tuning.partners(self) -> List<Rank> {
   partners
 }
 
-// Drives the plate at this pattern alone.
-pub fn Tuning.choose(edit self, rank: Rank) {
-  claim @chosen == rank and @blend is none and identical(@spectrum, old @spectrum)
-
-  @blend = none
-  @chosen = rank
-}
-
 // A blend that isn't on offer is ignored.
 pub fn Tuning.set_blend(edit self, blend: Blend) {
   claim if (old self).offers(blend.partner) { @blend == blend } else { identical(self, old self) }
@@ -73,7 +68,7 @@ pub fn Tuning.set_blend(edit self, blend: Blend) {
 pub fn Tuning.choice(self) -> Choice { Choice { chosen: @chosen, blend: @blend } }
 
 // Makes the choice among these patterns. Its blend is kept only if their frequencies match.
-pub fn Tuning.of(take spectrum: Spectrum, choice: Choice) -> Tuning {
+pub fn Tuning.of(take spectrum: Frozen<Spectrum>, choice: Choice) -> Tuning {
   claim identical(result.spectrum, spectrum) and result.chosen == choice.chosen
   claim result.blend
     == if choice.blend is some(blend) and result.offers(blend.partner) {

@@ -6,8 +6,10 @@ import ./presets { Preset }
 expect nearly_match(400, 412) and nearly_match(412, 400)
 expect not nearly_match(400, 413) and not nearly_match(413, 400)
 
-fn rectangle(stretch: outline.SignedPercent) -> Spectrum {
-  Spectrum.of(Plate(shape: Shape { corners: 100, stretch }))
+fn patterns_of(plate: Plate) -> Frozen<Spectrum> { Frozen.of(Spectrum.of(plate)) }
+
+fn rectangle(stretch: outline.SignedPercent) -> Frozen<Spectrum> {
+  patterns_of(Plate(shape: Shape { corners: 100, stretch }))
 }
 
 test "a square's second pattern blends only with its third" {
@@ -17,8 +19,7 @@ test "a square's second pattern blends only with its third" {
   expect tuning.caption() == "No. 2 · 321 Hz"
   tuning.set_blend(Blend { partner: 2 })
   expect tuning.caption() == "Nos. 2 + 3 · 321 Hz · 50% No. 3"
-  tuning.choose(2)
-  expect tuning.caption() == "No. 3 · 321 Hz"
+  expect Tuning.of(tuning.spectrum, Choice { chosen: 2 }).caption() == "No. 3 · 321 Hz"
 }
 
 test "an even blend of those is still along one diagonal, and flipped along the other" {
@@ -54,7 +55,7 @@ test "a blend sounds both of its notes, each by its share" {
 }
 
 test "a blend of twins sounds as either does alone, whatever its mix and Flip" {
-  var tuning = Tuning(Spectrum.of(Plate()), 1)
+  var tuning = Tuning(patterns_of(Plate()), 1)
   expect tuning.notes() == [Note { hertz: 350, share: 100 }]
   for (share, is_flipped) in [(50, false), (50, true), (30, false), (0, true), (100, false)] {
     tuning.set_blend(Blend { partner: 2, share, is_flipped })
@@ -63,7 +64,7 @@ test "a blend of twins sounds as either does alone, whatever its mix and Flip" {
 }
 
 test "the Fiddle's Nos. 6 and 7 beat five times a second" {
-  var tuning = Tuning(Spectrum.of(Preset.fiddle.plate()), 5)
+  var tuning = Tuning(patterns_of(Preset.fiddle.plate()), 5)
   tuning.set_blend(Blend { partner: 6 })
   expect tuning.notes() == [Note { hertz: 426, share: 50 }, Note { hertz: 431, share: 50 }]
 }

@@ -1,79 +1,50 @@
-// The plate's patterns, and the choice among them.
+// Works out the plate's patterns, and tunes them to the choice that's on the bench.
 import worker
-import widgets/toasts
 import ../rules/spectrum { Rank, Spectrum }
-import ../rules/tuning { Blend, Tuning }
+import ../rules/tuning { Blend, Choice, Tuning }
 import ./bench
 
 // The latest patterns to have been worked out. For a moment after a change, they're the old
 // plate's.
-pub var latest: Tuning? = none
-pub live is_current = @latest is some(latest) and latest.spectrum.plate == bench.plate
+var solved: Frozen<Spectrum>? = none
+pub live is_current = @solved is some(solved) and solved.plate == bench.plate
+pub live latest = @solved.map(patterns => Tuning.of(patterns, bench.shown_choice))
 pub live heights = @latest?.heights()
-
-// How far bench.comebacks had counted when the latest patterns came.
-var comebacks_answered = 0
-pub live is_coming_back = @comebacks_answered != bench.comebacks
 
 // This lets each answer finish, rather than restarting, so that patterns keep coming while a dial
 // is being turned. It starts over only when a whole figure comes back, since an answer for an
 // earlier plate could end that figure's blend.
 task solve {
-  restart on bench.comebacks
-
-  if tune(await patterns()) is some(lost) {
-    bench.drop_empty_step()
-    explain(lost)
-  }
+  restart on bench.comebacks_begun
 
   loop {
+    patterns = await bench_patterns()
+    bench.settle(Tuning.of(patterns, bench.choice).choice())
+    @solved = patterns
     await until not @is_current
-    _ = tune(await patterns())
   }
 }
 
-fn patterns() -> Spectrum {
-  if @is_current and @latest is some(latest) { return latest.spectrum }
+fn bench_patterns() -> Frozen<Spectrum> {
+  if @is_current and @solved is some(solved) { return solved }
   plate = bench.plate
-  await worker.run(() => Spectrum.of(plate)) else Spectrum.of(plate)
+  Frozen.of(await worker.run(() => Spectrum.of(plate)) else Spectrum.of(plate))
 }
 
-// Returns the blend that had to end, if these patterns don't offer it.
-fn tune(take spectrum: Spectrum) -> Blend? {
-  wanted = bench.choice
-  tuning = Tuning.of(spectrum, wanted)
-  bench.choose(tuning.choice())
-  @latest = tuning
-  @comebacks_answered = bench.comebacks
-  if bench.choice == wanted { none } else { wanted.blend }
+// Drives the plate at this pattern alone.
+pub fn choose(rank: Rank) { bench.choose(Choice { chosen: rank }) }
+
+// This and `end_blend` return whether they did it. Neither does during a comeback, since the blend
+// that's showing is then another figure's.
+pub fn set_blend(blend: Blend) -> ignorable Bool {
+  is_offered = @latest?.offers(blend.partner) else false
+  if bench.is_coming_back or not is_offered { return false }
+  bench.choose(Choice { ..bench.choice, blend })
+  true
 }
 
-fn explain(lost: Blend) {
-  (own, other) = (bench.choice.chosen + 1, lost.partner + 1)
-  reason = if own == other {
-    "A pattern can't blend with itself"
-  } else {
-    "Nos. {own} and {other} don't match closely enough to blend"
-  }
-
-  toasts.show("{reason}, so No. {own} is shown alone.", kind: :warning, duration: 10s)
-}
-
-pub fn choose(rank: Rank) {
-  if edit @latest is some(latest) {
-    latest.choose(rank)
-    bench.choose(latest.choice())
-  }
-}
-
-// With none, this ends the blend. It does nothing and returns false while a figure is coming back,
-// since the blend that's showing is then another figure's.
-pub fn set_blend(blend: Blend?) -> ignorable Bool {
-  if @is_coming_back { return false }
-  if edit @latest is some(latest) {
-    if blend is some(wanted) { latest.set_blend(wanted) } else { latest.choose(latest.chosen) }
-    bench.choose(latest.choice())
-  }
-
+pub fn end_blend() -> Bool {
+  if bench.is_coming_back { return false }
+  choose(bench.choice.chosen)
   true
 }

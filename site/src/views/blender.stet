@@ -2,13 +2,14 @@
 import icons { Icon }
 import ../rules/spectrum { Rank }
 import ../rules/tuning { Blend, Tuning, match_percent }
+import ../state/bench
 import ../state/tray
 import ../state/tuner
 
 pub view Blender(tuning: Tuning) {
   partners = tuning.partners()
 
-  <div class="blender" class.stale={tuner.is_coming_back}>
+  <div class="blender" class.stale={bench.is_coming_back}>
     if partners.is_empty() {
       <p class="hint">
         "No. {tuning.chosen + 1} stands alone. Patterns blend only if their frequencies are within "
@@ -38,8 +39,9 @@ pub view Blender(tuning: Tuning) {
 }
 
 fn toggle(tuning: Tuning, partner: Rank) {
-  blend: Blend? = if tuning.blend?.partner == partner { none } else { Blend { partner } }
-  if tuner.set_blend(blend) { tray.knock() }
+  is_blended = tuning.blend?.partner == partner
+  has_changed = if is_blended { tuner.end_blend() } else { tuner.set_blend(Blend { partner }) }
+  if has_changed { tray.knock() }
 }
 
 fn flip(blend: Blend) {

@@ -5,7 +5,7 @@ import widgets/tooltips
 import ./rules/sand { Sand }
 import ./rules/shaking
 import ./state/bench
-import ./state/hand
+import ./state/carrying
 import ./state/post
 import ./state/tray
 import ./views/pattern_panel { PatternPanel }
@@ -34,7 +34,7 @@ var listener = shortcuts.Listener()
 
 fn press(event: KeyEvent) {
   // A finger can carry a mark while the focus is anywhere.
-  if event.key == "Escape" { hand.call_off() }
+  if event.key == "Escape" { carrying.call_off() }
 
   shortcut = @listener.press(event, commands) else return
   match shortcut {

@@ -3,7 +3,9 @@ import ../rules/grid { Point }
 import ../rules/plate { Mark }
 import ../rules/sand
 import ../state/bench
-import ../state/hand { Carry }
+import ../state/carrying { Carry }
+import ../state/hand
+import ../state/toolbox
 
 pub view HandLayer() {
   <svg
@@ -13,11 +15,11 @@ pub view HandLayer() {
     aria-label="The plate. Aim with the arrow keys, and press Enter to use the tool."
     tabindex="0"
     on.pointerdown={
-      if event.button == 0 and not event.ctrl { hand.press(event.id, on_grid(event)) }
+      if event.button == 0 and not event.ctrl { hand.pointer_down(event.id, on_grid(event)) }
     }
-    on.pointermove={hand.move(event.id, on_grid(event))}
-    on.pointerup={hand.release(event.id, on_grid(event))}
-    on.pointercancel={hand.interrupt(event.id)}
+    on.pointermove={hand.pointer_move(event.id, on_grid(event))}
+    on.pointerup={hand.pointer_up(event.id, on_grid(event))}
+    on.pointercancel={hand.pointer_cancel(event.id)}
     on.pointerleave={hand.withdraw()}
     on.blur={hand.lose_focus()}
     on.keydown={steer(event)}
@@ -37,21 +39,25 @@ view Stranded() {
 }
 
 view Sights(aim: Point) {
-  if hand.tool == :pour {
+  if toolbox.tool == :pour {
     <circle class="spout" cx={aim.x} cy={aim.y} r={sand.stream_radius}/>
   }
   <circle class="dot" cx={aim.x} cy={aim.y} r="0.25"/>
-  if hand.carry is some(carry) {
+  if carrying.carry is some(carry) {
     <Ring mark={carry.mark} class="taken"/>
     <Landing carry={carry}/>
   } else {
-    for i, mark in hand.targets(aim) key i { <Ring mark={mark} class={ring_class(mark)}/> }
+    for i, mark in toolbox.targets(aim) key i { <Ring mark={mark} class={ring_class(mark)}/> }
   }
 }
 
 fn ring_class(target: Mark) -> Literal {
-  if hand.tool == :move { return "taken" }
-  if hand.tool != :remove and bench.plate.refusal(target) is none { "welcome" } else { "unwelcome" }
+  if toolbox.tool == :move { return "taken" }
+  if toolbox.tool != :remove and bench.plate.refusal(target) is none {
+    "welcome"
+  } else {
+    "unwelcome"
+  }
 }
 
 // Where the mark that's carried would land.
@@ -83,8 +89,8 @@ fn steer(event: KeyEvent) {
     "ArrowDown" => hand.nudge(0.0, stride)
 
     // A key that's held would pick a mark up and put it down, over and over.
-    "Enter" | " " if event.repeat and hand.tool == :move => {}
-    "Enter" | " " => hand.use_tool()
+    "Enter" | " " if event.repeat and toolbox.tool == :move => {}
+    "Enter" | " " => hand.press_key()
     else => return
   }
 

@@ -2,7 +2,7 @@
 import icons { Icon }
 import ../paint/sand_picture
 import ../rules/sand { Pigment }
-import ../state/hand
+import ../state/toolbox
 import ../state/tray
 
 pub view SandPanel() {
@@ -32,7 +32,7 @@ pub view SandPanel() {
 
 fn take_jar(pigment: Pigment) {
   tray.choose_pigment(pigment)
-  hand.pick_up(:pour)
+  toolbox.choose_tool(:pour)
 }
 
 view Jar(pigment: Pigment) {

@@ -4,8 +4,8 @@ import icons { Icon }
 import ../paint/plate_picture
 import ../paint/sand_picture
 import ../state/bench
-import ../state/hand
 import ../state/hum
+import ../state/toolbox
 import ../state/tray
 import ../state/tuner
 import ./hand_layer { HandLayer }
@@ -34,7 +34,7 @@ pub view Stage() {
         size={1200}
       />
       <SandCanvas/>
-      if hand.tool is :pin | :move | :remove { <PinCanvas/> }
+      if toolbox.tool is :pin | :move | :remove { <PinCanvas/> }
       <HandLayer/>
     </div>
   </section>

@@ -3,22 +3,28 @@ import icons { Icon }
 import ../rules/plate { HoleSize, Refusal }
 import ../rules/repeat { Repeat }
 import ../state/bench
-import ../state/hand { Tool }
+import ../state/marking
+import ../state/toolbox { Tool }
 import ../state/tray
 import ./choices { Choices }
 
 pub view Toolbar() {
   <div class="toolbar">
-    <Choices title="Tool" items={Tool.all} chosen={hand.tool} on.choose={hand.pick_up(value)}>
+    <Choices
+      title="Tool"
+      items={Tool.all}
+      chosen={toolbox.tool}
+      on.choose={toolbox.choose_tool(value)}
+    >
       view label(tool) { <ToolLabel tool={tool}/> }
     </Choices>
-    <p class="hint advice" class.refused={hand.refusal is not none} role="status">
-      if hand.refusal is some(refusal) {
-        {excuse(refusal, hand.tool)}
-      } else if hand.tool == :pour and tray.is_full {
+    <p class="hint advice" class.refused={marking.refusal is not none} role="status">
+      if marking.refusal is some(refusal) {
+        {excuse(refusal, toolbox.tool)}
+      } else if toolbox.tool == :pour and tray.is_full {
         "The plate can't hold any more. Tip it off to start afresh."
       } else {
-        {advice(hand.tool)}
+        {advice(toolbox.tool)}
       }
     </p>
     <div class="options"><Options/></div>
@@ -36,31 +42,31 @@ view ToolLabel(tool: Tool) {
 }
 
 view Options() {
-  if hand.tool == :punch {
+  if toolbox.tool == :punch {
     <Choices
       title="Hole size"
       items={HoleSize.all}
-      chosen={hand.hole_size}
-      on.choose={hand.choose_hole_size(value)}
+      chosen={toolbox.hole_size}
+      on.choose={toolbox.choose_hole_size(value)}
     >
       view label(size) { {size.label} }
     </Choices>
   }
-  if hand.tool is :punch | :pin {
+  if toolbox.tool is :punch | :pin {
     <Choices
       title="Repeat"
       items={Repeat.all}
-      chosen={hand.repetition}
-      on.choose={hand.choose_repetition(value)}
+      chosen={toolbox.repetition}
+      on.choose={toolbox.choose_repetition(value)}
     >
       view label(choice) { {choice.label} }
     </Choices>
   }
-  if hand.tool == :remove {
+  if toolbox.tool == :remove {
     <button
       class="small"
       disabled={bench.plate.marks().is_empty()}
-      on.click={hand.remove(bench.plate.marks())}
+      on.click={marking.remove(bench.plate.marks())}
     >
       "Remove them all"
     </button>

@@ -1,6 +1,7 @@
 import json
 import test_tabs { BrowserTab, css, wait }
 import ../rules/outline { Shape }
+import ../rules/plate { Hole }
 import ../rules/repeat { Spot }
 import ../visitor {
   advice, arrive, caption, click_plate, copy_link, frequencies, has_plate_at, is_on, open_elsewhere,

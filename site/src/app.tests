@@ -3,6 +3,15 @@ import ./visitor { arrive, caption, color, frequencies, is_off, is_on, start_fro
 
 with test_tabs
 
+// The bounds of the layouts that app.css lists, in pixels.
+const widest_phone = 42 * 16
+const widest_medium = 68 * 16
+const tallest_short = 26 * 16
+
+// README.md promises that the page works in a window this small.
+const least_width = 320
+const least_height = 300
+
 test "a dozen patterns are offered, and the caption names the one that's chosen" {
   set_time_limit(120s)
   tab = open_tab("/")
@@ -65,7 +74,7 @@ test "whatever is pressed, the page keeps going and the grains add up" {
 fn is_in_sight(tab: BrowserTab, target: Str, width: Int, height: Int) -> Bool {
   box = tab.bounding_box(target)
   is_in_window = -1.0 < box.y and box.y + box.height < F64(height) + 1.0
-  cover = tab.bounding_box(css(if width <= 672 { ".scene" } else { ".stage" }))
+  cover = tab.bounding_box(css(if width <= widest_phone { ".scene" } else { ".stage" }))
   is_in_window and (not box.overlaps(cover) or target == focused and is_focus_in_scene(tab))
 }
 
@@ -104,7 +113,7 @@ test "every control is in sight as the keyboard comes to it, from either side" {
 
 test "every control is in sight as the keyboard comes to it, in the shortest window of each layout" {
   set_time_limit(480s)
-  tab_through(each(320, 672, 673, 1089), 300)
+  tab_through(each(least_width, widest_phone, widest_phone + 1, widest_medium + 1), least_height)
 }
 
 const punch_choices: List<Text> = ["Small", "Medium", "Large", "Once", "Mirrored", "All round"]
@@ -127,7 +136,36 @@ test "on a phone on its side, Punch's choices are in sight with the tools, and a
 
 fn bottom(box: BoundingBox) -> F64 { box.y + box.height }
 
-// The sizes are on both sides of each change of layout.
+// These are on both sides of each change of layout.
+const widths = [
+  least_width,
+  widest_phone,
+  widest_phone + 1,
+  760,
+  820,
+  widest_medium,
+  widest_medium + 1,
+  1400,
+]
+
+const heights = [least_height, tallest_short, tallest_short + 1, 600]
+
+test "the layouts change at the bounds that these tests use" {
+  set_time_limit(120s)
+  tab = arrive()
+  tab.click("Punch")
+  for width in widths {
+    for height in heights {
+      tab.resize(width, height)
+      (plate, left) = (tab.bounding_box(css(".scene")), tab.bounding_box(css(".left")))
+      (tools, choices) = (tab.bounding_box(css(".toolbar")), tab.bounding_box(css(".options")))
+      expect (left.x < plate.x) == (width > widest_medium)
+      expect (left.x == plate.x) == (width <= widest_phone)
+      expect (choices.y < tools.y) == (width > widest_phone and height <= tallest_short)
+    }
+  }
+}
+
 test "in any window, by mouse or finger, a tool's choices are within half a window of the tools" {
   set_time_limit(480s)
   tab = test_tabs.open_blank_tab()
@@ -135,15 +173,15 @@ test "in any window, by mouse or finger, a tool's choices are within half a wind
   tab.visit("/")
   for tool in ["Punch", "Pin", "Remove"] {
     tab.click(tool)
-    for width in [320, 672, 673, 760, 820, 1088, 1089, 1400] {
-      for height in [300, 416, 417, 600] {
+    for width in widths {
+      for height in heights {
         tab.resize(width, height)
         tools = tab.bounding_box(css(".toolbar > .segmented"))
         choices = tab.bounding_boxes(css(".options button"))
         lowest = choices.map(bottom).max() else panic("there are choices")
         plate = tab.bounding_box(css(".stage"))
         expect plate.width > 120.0 and (plate.width - plate.height).abs() < 1.0
-        if width <= 672 {
+        if width <= widest_phone {
           // They scroll by, and have to fit between the plate and the window's foot.
           room = F64(height) - tab.bounding_box(css(".scene")).height
           expect lowest - tools.y <= F64(height) / 2.0 and lowest - choices[0].y <= room

@@ -16,8 +16,3 @@
 .rank { padding-left: 0.1rem; color: var(--foreground) }
 .hertz { justify-self: end; font-variant-numeric: tabular-nums }
 .tile.blended { border: 1.5px dashed var(--brass); color: var(--brass) }
-
-/* On a phone that's on its side, a thumbnail has to fit in the strip under the plate. */
-@media (26rem < width <= 42rem) and (height <= 26rem) {
-  .patterns { grid-template-columns: repeat(6, minmax(0, 1fr)) }
-}

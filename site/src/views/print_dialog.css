@@ -16,6 +16,7 @@
 .afterthoughts { display: grid; padding-top: 0.5rem; border-top: 1px solid var(--border) }
 .afterthoughts button { justify-content: start }
 
+/* The dialog is apart from the layouts in app.css, so these sizes needn't follow theirs. */
 @media (max-width: 40rem) {
   .spread { flex-direction: column; align-items: center }
   .spread :global(canvas) { width: min(100vw - 4.5rem, 42dvh) }

@@ -2,12 +2,6 @@
 .heading { display: flex; align-items: center; gap: 0.4rem; padding-left: 2rem }
 .caption { font: italic 1.1rem / 1.1 var(--font-heading); text-align: center; text-wrap: balance }
 
+/* Each layout in app.css sets --stage-size. */
 .stage { position: relative; height: min(100cqw, var(--stage-size)); min-height: 0; aspect-ratio: 1 }
 .stage > :global(*) { position: absolute; inset: 0; width: 100%; height: 100% }
-
-@media (max-width: 42rem) {
-  .scene { position: sticky; top: 0; z-index: 3; gap: 0; padding: 0.25rem; background: var(--table) }
-
-  /* A blend's caption may take two lines, and mustn't push the Mix slider from under a finger. */
-  .heading { min-height: 2.45rem }
-}

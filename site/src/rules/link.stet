@@ -8,10 +8,10 @@ import ./figure { Figure }
 import ./grid { Line, Node, Shift }
 import ./outline { Percent, Shape, Sides, SignedPercent }
 import ./plate { Hole, HoleSize, Plate, Rim }
-import ./repeat { ShortShift, Spot }
 import ./sand { Pigment }
 import ./seal { seal, shows_change, unseal }
 import ./spectrum { Rank }
+import ./spot { ShortShift, Spot }
 import ./tuning { Blend, Choice }
 
 const marker = "figure="

@@ -2,7 +2,7 @@ import json
 import test_tabs { BrowserTab, css, wait }
 import ../rules/outline { Shape }
 import ../rules/plate { Hole }
-import ../rules/repeat { Spot }
+import ../rules/spot { Spot }
 import ../visitor {
   advice, arrive, caption, click_plate, copy_link, frequencies, has_plate_at, is_on, open_elsewhere,
   open_with_saved, redo, reload, saved_plate, start_from, tally, undo, wait_for_patterns,

@@ -1,9 +1,28 @@
 // A link carries a figure and the colors of its sand, after the # of the page's address.
 //
-// Each number takes a byte. The head has the six dials, the rim, the choice, and how many colors,
-// pins and holes follow it. Each hole takes two more bytes if any of them needs a shift, which the
-// link's length shows. Links that have been sent rely on all of this, so a layout that gives their
-// bytes another meaning needs a new marker.
+// It's the marker, and then these bytes in base 64 with a checksum (seal.stet). Links that have
+// been sent rely on all of this, so a layout that gives their bytes another meaning needs a new
+// marker.
+//
+//   The head      0 to 5   Sides, Corners, Petals, Twist + 100, Waist and Stretch + 100
+//                 6        the rim: 0 for clamped and 1 for free
+//                 7        the chosen pattern, counting from 0
+//                 8        0 for no blend, 1 for a plain one and 2 for a flipped one
+//                 9, 10    the blend's partner and its share, or zeros
+//                 11       how many colors follow
+//                 12       how many pins follow those
+//                 13       how many holes follow those
+//
+//   Each color    0        its position in Pigment, counting from 0
+//
+//   Each pin      0, 1     its column and row
+//
+//   Each hole     0, 1     the column and row that were pressed (spot.stet)
+//                 2, 3     how many sides it went round by, and of how many
+//                 4        its size: 0 for small, 1 for medium and 2 for large
+//                 5, 6     its shift right + 128 and down + 128, or zeros if it needs none
+//
+// If no hole needs a shift, they all leave out bytes 5 and 6, which the link's length shows.
 import ./figure { Figure }
 import ./grid { Line, Node, Shift }
 import ./outline { Percent, Shape, Sides, SignedPercent }
@@ -15,7 +34,15 @@ import ./spot { ShortShift, Spot }
 import ./tuning { Blend, Choice }
 
 const marker = "figure="
+
+// Where the parts of the head begin, after the dials.
+const rim_at = 6
+const choice_at = 7
+const color_count_at = 11
+const pin_count_at = 12
+const hole_count_at = 13
 const head_size = 14
+
 const bytes_per_pin = 2
 const bytes_per_hole = 5
 const bytes_per_shifted_hole = 7
@@ -60,6 +87,8 @@ pub fn is_link(fragment: Str) -> Bool {
 
 fn Link.pack(self) -> List<u8>? {
   claim (result is none) == @figure.plate.holes.any(hole => Spot.of(hole.center) is none)
+
+  // The longest has a head, 6 colors, 16 pins and 16 shifted holes: 14 + 6 + 16 × 2 + 16 × 7 bytes.
   claim if result is some(bytes) { identical(unpack(bytes), some(self)) and bytes.size <= 164 }
 
   Figure { plate, choice } = @figure
@@ -70,16 +99,16 @@ fn Link.pack(self) -> List<u8>? {
 }
 
 fn unpack(bytes: [u8]) -> Link? {
-  if bytes.size < head_size or bytes[11] > Pigment.all.size { return none }
-  pins_at = head_size + Int(bytes[11])
-  holes_at = pins_at + bytes_per_pin * Int(bytes[12])
+  if bytes.size < head_size or bytes[color_count_at] > Pigment.all.size { return none }
+  pins_at = head_size + Int(bytes[color_count_at])
+  holes_at = pins_at + bytes_per_pin * Int(bytes[pin_count_at])
   if bytes.size < holes_at { return none }
 
-  (shape, rim) = (try unpack_shape(bytes[..6]), try Rim.all.get(bytes[6]))
-  choice = try unpack_choice(bytes[7..11])
+  (shape, rim) = (try unpack_shape(bytes[..rim_at]), try Rim.all.get(bytes[rim_at]))
+  choice = try unpack_choice(bytes[choice_at..color_count_at])
   colors = try unpack_all(bytes[head_size..pins_at], 1, unpack_color)
   pins = try unpack_all(bytes[pins_at..holes_at], bytes_per_pin, unpack_node)
-  holes = try unpack_holes(bytes[holes_at..], Int(bytes[13]))
+  holes = try unpack_holes(bytes[holes_at..], Int(bytes[hole_count_at]))
   Link { figure: Figure { plate: try Plate.checked(shape, rim, holes, pins), choice }, colors }
 }
 
@@ -167,7 +196,6 @@ fn unpack_shape(bytes: [u8]) -> Shape? {
   }
 }
 
-// The second byte is 0 for no blend, 1 for a plain one and 2 for a flipped one.
 fn pack_choice(choice: Choice) -> [u8; 4] {
   blend = choice.blend else return [u8(choice.chosen), 0, 0, 0]
   [u8(choice.chosen), if blend.is_flipped { 2 } else { 1 }, u8(blend.partner), u8(blend.share)]
@@ -203,14 +231,12 @@ fn pack_hole(hole: Hole) -> [u8; 7]? {
 }
 
 fn unpack_hole(bytes: [u8]) -> Hole? {
-  (turns, sides) = (Int(bytes[2]), try Sides.of(bytes[3]))
+  (turns, sides, size) = (Int(bytes[2]), try Sides.of(bytes[3]), try HoleSize.all.get(bytes[4]))
   if turns >= sides { return none }
   var spot = Spot { pressed: try unpack_node(bytes), turns, sides }
-
-  // Two zeros stand for no shift.
-  if bytes.size == bytes_per_shifted_hole and (bytes[5] != 0 or bytes[6] != 0) {
-    spot.shift = try ShortShift.of(Shift { right: Int(bytes[5]) - 128, down: Int(bytes[6]) - 128 })
+  if bytes[bytes_per_hole..] is [right, down] and (right != 0 or down != 0) {
+    spot.shift = try ShortShift.of(Shift { right: Int(right) - 128, down: Int(down) - 128 })
   }
 
-  Hole { center: spot.point(), size: try HoleSize.all.get(bytes[4]) }
+  Hole { center: spot.point(), size }
 }

@@ -18,6 +18,19 @@ fn has_saffron_near(tab: BrowserTab, x: F64, y: F64) -> Bool {
   [-0.2, -0.1, 0.0, 0.1, 0.2].any(step => print_color(tab, x + step, y + step).r > 150)
 }
 
+test "README's first print has a ring of sand and its caption" {
+  set_time_limit(120s)
+  tab = arrive()
+  ring_the_drum(tab)
+  tab.click("Sprinkle all over")
+  wait(5s)
+  press(tab, "Keep a print")
+  expect tab.is_visible("Print 1") and tab.name_of(css("#print")) == "No. 6 · 505 Hz"
+
+  // The ring's radius is 16.1 cells, and the paper is charcoal.
+  expect print_color(tab, 56.1, 40.0).g > 100 and print_color(tab, 47.0, 40.0).g < 50
+}
+
 test "a print shows the sand where it lay, and leaves it on the plate" {
   set_time_limit(120s)
   tab = arrive()
